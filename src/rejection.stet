@@ -1,0 +1,12 @@
+// Why a request was refused. The client gets "ERR", the case's name and its explanation.
+pub table Rejection | explanation: Str {
+  unknown           | "there's no such command"
+  text              | "a line has to be UTF-8, without control characters"
+  pair              | "write a speech as ORIGINAL | TRANSLATION"
+  empty             | "the original and the translation both need words"
+  pauses            | "mark the same pauses in the original and in the translation"
+  play_full         | "the play has no room for this speech"
+  busy              | "the server is too busy, so try again"
+  unsaved           | "the change couldn't be saved, and wasn't made"
+  unsure            | "the change may not have been saved, so check before you repeat it"
+}

@@ -1,0 +1,26 @@
+// The wording of replies. Each is any number of tagged lines, and then one that begins OK or ERR.
+import ./play { Speech }
+import ./rejection { Rejection }
+import ./script
+
+pub fn refusal(reason: Rejection) -> Text { "ERR {reason.name} {reason.explanation}\n" }
+
+pub fn caption_lines(number: Int, speech: Speech) -> Text {
+  var lines = ""
+  for index in 0..speech.captions.size {
+    lines.add("CAPTION {number}.{index + 1} {both_languages(speech, index)}\n")
+  }
+
+  lines
+}
+
+// A caption as the operator sees it, with a mark if a pause follows.
+fn both_languages(speech: Speech, index: Int) -> Text {
+  caption = speech.captions[index]
+  var words = caption.original + ["|"] + caption.translation
+  if speech.captions.get(index + 1) is some(next) and next.passage != caption.passage {
+    words.push(script.pause_mark)
+  }
+
+  words.join(" ")
+}

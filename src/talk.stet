@@ -1,0 +1,51 @@
+// Handles one connection. A change gets its reply only once it's on disk.
+import error
+import net
+import tasks
+import server/listener
+import server/rules
+import ./commands
+import ./protocol
+import ./rejection { Rejection }
+import ./replies
+import ./state { database }
+
+// A speech is one line, and the longest choral odes take about 25 KB with their translation.
+const max_line_size = 64 << 10
+
+pub const options: listener.Options = listener.Options {
+  shutdown_timeout: 4s,
+  files_per_connection: 0,
+  memory_per_connection: 2 * max_line_size,
+}
+
+pub fn handle_connection(edit connection: listener.Connection) {
+  loop {
+    connection.mark_idle()  // A shutdown doesn't wait for a connection that is between requests.
+    line = connection.read_line(max_line_size)
+    connection.send(respond(line))
+  }
+}
+
+fn respond(line: [u8]) -> Text {
+  carry_out(protocol.parse(line)) catch e {
+    match e {
+      Rejection(reason) => replies.refusal(reason)
+      error.Error(failure) => {
+        Log.line("can't save a change: {failure}")
+        replies.refusal(if failure.had_no_effect() { :unsaved } else { :unsure })
+      }
+    }
+  }
+}
+
+fn carry_out(command: protocol.Command) -> Text {
+  database.change(rules.no_caller(), (state, _) => commands.run(edit state, command))
+}
+
+pub fn send_goodbye(socket: net.Conn, reason: listener.EndReason) {
+  match reason {
+    :full => _ = Net.write(socket, replies.refusal(:busy))
+    :draining | :idle | :too_long | :stopped(_) | :closed | :aborted => {}
+  }
+}
