@@ -1,4 +1,5 @@
 // Divides a speech into captions.
+import ./breaks { width_of }
 import ./script { Passage }
 
 pub data Caption {
@@ -9,10 +10,63 @@ pub data Caption {
 
 pub fn Caption.text(self) -> Text { @translation.join(" ") }
 
+spec fn words_of(captions: [Caption]) -> [Text] {
+  captions.flat_map(caption => caption.translation)
+}
+
+spec fn of_passage(captions: [Caption], number: Int) -> [Caption] {
+  captions.filter(caption => caption.passage == number)
+}
+
 pub fn divide(passages: [Passage]) -> List<Caption> {
-  List.filled_by(passages.size, i => Caption {
-    passage: i,
-    original: passages[i].original,
-    translation: passages[i].translation,
-  })
+  // A speech's captions contain all its words, in order.
+  claim words_of(result) == passages.flat_map(passage => passage.translation)
+
+  // No caption runs past a pause. Each belongs to one passage, whose captions hold just its words.
+  claim every caption in result { caption.passage < passages.size }
+  claim every i in 0..passages.size { words_of(of_passage(result, i)) == passages[i].translation }
+
+  // The audience never gets an empty caption, or one that's too wide for the screen.
+  claim every caption in result {
+    caption.translation.size > 0 and width_of(caption.translation) <= 60
+  }
+
+  var captions = List<Caption>()
+  for number, passage in passages {
+    invariant words_of(captions) == passages[..number].flat_map(done => done.translation)
+    invariant every caption in captions { caption.passage < number }
+    invariant every i in 0..number { words_of(of_passage(captions, i)) == passages[i].translation }
+
+    captions.append(divide_passage(number, passage))
+  }
+
+  captions
+}
+
+// Nothing says which words translate which, so each caption gets the same share of the original's
+// words as it has of the translation's.
+fn divide_passage(number: Size, passage: Passage) -> List<Caption> {
+  claim words_of(result) == passage.translation
+  claim every caption in result { caption.passage == number }
+  claim every caption in result {
+    caption.translation.size > 0 and width_of(caption.translation) <= breaks.max_width
+  }
+
+  runs = breaks.into_runs(passage.translation)
+  var captions = List<Caption>(), translated = 0, start = 0
+  for at, run in runs {
+    invariant words_of(captions) == runs[..at].flat_map(done => done)
+
+    translated += run.size
+    end = (translated * passage.original.size).ceil_div(passage.translation.size)
+    captions.push(Caption {
+      passage: number,
+      original: passage.original[start..end],
+      translation: run,
+    })
+
+    start = end
+  }
+
+  captions
 }

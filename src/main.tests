@@ -1,17 +1,53 @@
 // These tests run the real main on a simulated network, disk and clock.
 import tasks
-import server/scenarios { checkpoint, power_loss, send_sigterm, start, write_bytes }
+import server/scenarios { checkpoint, power_loss, send_sigterm, start, wait, write_bytes }
 
 with scenarios
 
+const token = "a-token-for-these-tests"
+
+// Starts the server, with the operator logged in on the connection "desk".
 fn with_server(scenario: fn()) {
-  scenarios.run(main, settings: ["--listen", "127.0.0.1:8090"], scenario)
+  scenarios.run(main, settings: ["--listen", "127.0.0.1:8090", "OPERATOR_TOKEN={token}"], () => {
+    log_in("desk")
+    scenario()
+  })
 }
 
 // Sends a line on the named connection, which stays open. Returns the reply, which is empty if
 // there wasn't one.
 fn send(connection: Str, line: Str) -> Text {
   write_bytes(connection, "{line}\n", 10s).bytes().utf8_lossy().trim_end()
+}
+
+fn log_in(connection: Str) { expect send(connection, "LOGIN {token}") == "OK" }
+
+// Sends the operator's line, and returns the word after ERR, or else the whole reply.
+fn refusal_of(line: Str) -> Text {
+  reply = send("desk", line)
+  if reply.strip_prefix("ERR ") is some(reason) { reason.cut(' ').0 } else { reply }
+}
+
+test "a stranger is disconnected, and their later lines aren't run" {
+  with_server(() => {
+    first_line = each("LOGIN wrong", "LOGIN", "", "ADD α | a", token)
+    reply = write_bytes("stranger", "{first_line}\nADD α | a\n", 10s)
+    expect reply.bytes() == "ERR login begin with LOGIN and the operator's token\n"
+    expect reply.is_closed()
+    expect send("desk", "ADD α | a").ends_with("OK speech 1")
+  })
+}
+
+test "the operator stays connected through slips and a long interval" {
+  with_server(() => {
+    expect refusal_of("NXET") == "unknown"
+    expect refusal_of("ADD α | a\rOK") == "text"
+    expect write_bytes("desk", [0xff, '\n'], 1s).bytes().starts_with("ERR text")
+    expect refusal_of("ADD α | {"a ".repeat(33_000)}") == "long"
+    expect send("desk", " ") == ""
+    wait(2h)
+    expect send("desk", "ADD α | a\r").ends_with("OK speech 1")
+  })
 }
 
 test "a speech is divided at its pauses, and survives a power failure" {
@@ -24,12 +60,14 @@ test "a speech is divided at its pauses, and survives a power failure" {
 
     power_loss()
     start([])
+    log_in("later")
     expect send("later", "add α | a") == "CAPTION 2.1 α | a\nOK speech 2"
   })
 }
 
 test "speeches that are added at once get different numbers" {
   with_server(() => {
+    for i in 0..3 { log_in("desk-{i}") }
     replies = simulate(only: [], () => tasks.map_index(3, i => send("desk-{i}", "ADD α | a")))
     expect replies.sorted() == [1, 2, 3].map(n => "CAPTION {n}.1 α | a\nOK speech {n}")
   })

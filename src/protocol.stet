@@ -7,6 +7,12 @@ import ./script
 // A request that changes what's saved.
 pub type Command = add(Speech)
 
+// Returns the token of a connection's first line, which has to be `LOGIN token`.
+pub fn parse_login(line: [u8]) -> Str? {
+  (verb, token) = first_word(try line.utf8())
+  if verb.equals_no_case_ascii("LOGIN") { token } else { none }
+}
+
 pub fn parse(line: [u8]) -> Command {
   text = line.utf8() else fail Rejection.text
 

@@ -1,10 +1,13 @@
 // Why a request was refused. The client gets "ERR", the case's name and its explanation.
 pub table Rejection | explanation: Str {
+  login             | "begin with LOGIN and the operator's token"
   unknown           | "there's no such command"
   text              | "a line has to be UTF-8, without control characters"
+  long              | "the line is too long, so split the speech"
   pair              | "write a speech as ORIGINAL | TRANSLATION"
   empty             | "the original and the translation both need words"
   pauses            | "mark the same pauses in the original and in the translation"
+  wide              | "a word of the translation is too wide for a caption"
   play_full         | "the play has no room for this speech"
   busy              | "the server is too busy, so try again"
   unsaved           | "the change couldn't be saved, and wasn't made"

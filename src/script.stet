@@ -1,11 +1,13 @@
 // Reads a speech as the operator writes it: `original | translation`, with `//` at each pause.
 import unicode
+import ./breaks { max_width }
 import ./rejection { Rejection }
 
 pub const pause_mark = "//"
 
 // The words that are spoken between two pauses, in both languages.
 pub data Passage { original: List<Text>, translation: List<Text> }
+  where every word in translation { word.char_count() <= max_width }
 
 pub fn parse_speech(text: Str) -> List<Passage> {
   [original, translation] = text.split('|').list() else fail Rejection.pair
@@ -13,6 +15,9 @@ pub fn parse_speech(text: Str) -> List<Passage> {
   translations = words_between_pauses(translation)
   if originals.is_empty() or translations.is_empty() { fail Rejection.empty }
   if originals.size != translations.size { fail Rejection.pauses }
+  if translations.any(part => part.any(word => word.char_count() > max_width)) {
+    fail Rejection.wide
+  }
 
   List.filled_by(originals.size, i => Passage {
     original: originals[i],

@@ -27,6 +27,11 @@ test "a speech needs both languages, with the same pauses" {
   expect parse_speech(each("α // β | a b", "α β | a // b")) fails :pauses
 }
 
+test "a word that no caption could hold is refused, unless it's in the original" {
+  expect translations("{"ὦ".repeat(171)} | {"é".repeat(60)}") == ["é".repeat(60)]
+  expect parse_speech("α | a {"é".repeat(61)}") fails :wide
+}
+
 type Token = word(u8) | pause
 
 test "every word is read, in order, on its own side of each pause" (tokens: List<Token>) {

@@ -2,6 +2,8 @@
 import error
 import net
 import tasks
+import server/auth_throttle
+import server/config
 import server/listener
 import server/rules
 import ./commands
@@ -12,6 +14,7 @@ import ./state { database }
 
 // A speech is one line, and the longest choral odes take about 25 KB with their translation.
 const max_line_size = 64 << 10
+const max_login_size = 1_024
 
 pub const options: listener.Options = listener.Options {
   shutdown_timeout: 4s,
@@ -19,11 +22,35 @@ pub const options: listener.Options = listener.Options {
   memory_per_connection: 2 * max_line_size,
 }
 
-pub fn handle_connection(edit connection: listener.Connection) {
+pub fn handle_connection(edit connection: listener.Connection, tokens: config.Tokens) {
+  // Nothing is read from the play or done to it without the operator's token.
+  claim before converse(_) { auth_throttle.verify_token_text returned :valid(_) }
+
+  connection.mark_idle()  // A shutdown doesn't wait for a connection that is between requests.
+  line = connection.read_line(max_login_size)
+  token = protocol.parse_login(line) else return connection.send(replies.refusal(:login))
+  match auth_throttle.verify_token_text(connection.socket, token, tokens) {
+    :invalid => connection.send(replies.refusal(:login))
+    :try_later => connection.send(replies.refusal(:busy))
+    :valid(_) => {
+      connection.send("OK\n")
+      converse(edit connection)
+    }
+  }
+}
+
+// No slip of the operator's closes the connection, since it may come in the middle of a show.
+fn converse(edit connection: listener.Connection) {
+  connection.idle_timeout = forever  // An interval can be long. TCP keepalive drops a dead client.
   loop {
-    connection.mark_idle()  // A shutdown doesn't wait for a connection that is between requests.
-    line = connection.read_line(max_line_size)
-    connection.send(respond(line))
+    connection.mark_idle()
+    line = connection.read_line(max_line_size) catch :too_long {
+      connection.skip_line()
+      connection.send(replies.refusal(:long))
+      continue
+    }
+
+    if not line.trim().is_empty() { connection.send(respond(line)) }
   }
 }
 

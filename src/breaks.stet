@@ -1,0 +1,73 @@
+// Chooses where a caption ends, so that it fits the screen and reads well.
+import unicode
+
+// In characters, with a space between words.
+pub const max_width = 60
+
+pub spec fn width_of(words: [Text]) -> Int { words.sum(word => word.char_count() + 1) - 1 }
+
+// Divides words into runs, each of which is one caption's.
+pub fn into_runs(words: [Text]) -> List<List<Text>> {
+  require every word in words { word.char_count() <= max_width }
+  claim result.flat_map(run => run) == words
+  claim every run in result { run.size > 0 and width_of(run) <= max_width }
+
+  var runs = List<List<Text>>(), start = 0, width_left = spaced_width(words)
+  while start < words.size {
+    invariant 0 <= start <= words.size and runs.flat_map(run => run) == words[..start]
+
+    run = words[start..start + first_run_size(words[start..], even_width(width_left))]
+    runs.push(run)
+    start += run.size
+    width_left -= spaced_width(run)
+  }
+
+  runs
+}
+
+// With a space after each word, so that widths add up.
+fn spaced_width(words: [Text]) -> Int { words.sum(word => word.char_count() + 1) }
+
+// The width that shares what's left among the fewest captions. Filling each caption instead would
+// often leave the last with a single word.
+fn even_width(width_left: Int) -> Int { width_left / width_left.ceil_div(max_width + 1) - 1 }
+
+fn first_run_size(words: [Text], ideal_width: Int) -> Size {
+  require words.size > 0 and words[0].char_count() <= max_width
+  claim 1 <= result <= words.size and width_of(words[..result]) <= max_width
+
+  var best_size = 1, best_cost = Int.max_value(), width = -1
+  for at, word in words {
+    invariant width == width_of(words[..at]) and width <= max_width
+    invariant 1 <= best_size <= words.size and width_of(words[..best_size]) <= max_width
+
+    width += word.char_count() + 1
+    if width > max_width { return best_size }
+
+    cost = (width - ideal_width).pow(2) + boundary_after(word).cost
+    if cost <= best_cost {
+      best_size = at + 1
+      best_cost = cost
+    }
+  }
+
+  words.size
+}
+
+// A cost is weighed against the square of the distance from the ideal width. So the end of a
+// sentence wins from some 20 characters away, but an opening "Oh!" isn't left on its own.
+table Boundary | cost: Int {
+  sentence     | 0
+  clause       | 200
+  word         | 500
+}
+
+fn boundary_after(word: Str) -> Boundary {
+  unquoted =
+    unicode.trim_where(word, c => c is '"' | '\'' | '”' | '’' | '»' | ')' | ']' or c.is_space())
+  match unquoted.char_list().last() {
+    some('.' | '!' | '?' | '…' | ';' | '\u{37e}') => :sentence  // A Greek question ends with ;.
+    some(',' | ':' | '—' | '–' | '·' | '\u{387}') => :clause
+    else => :word
+  }
+}
