@@ -23,13 +23,38 @@ pub Play is store.Tables
 
 pub fn Play.new() -> Play { Play {} }
 
-// Returns the new speech's number.
-pub fn Play.add(edit self, take speech: Speech) -> Int {
-  if @speeches.size() >= max_speeches { fail Rejection.play_full }
+pub fn Play.speech(self, number: Int) -> Speech {
+  @speeches.get(number) else fail Rejection.missing
+}
+
+// The speech gets this number, which may be one past the last. Those from there on move down.
+pub fn Play.insert(edit self, number: Int, take speech: Speech) {
+  count = @speeches.size()
+  if not (1 <= number <= count + 1) { fail Rejection.missing }
+  if count >= max_speeches { fail Rejection.play_full }
   @grow_by(speech.bytes())
-  number = @speeches.size() + 1
+
+  for later in reverse number..count + 1 { @renumber(later, later + 1) }
   @speeches.insert(number, speech)
-  number
+}
+
+pub fn Play.replace(edit self, number: Int, take speech: Speech) {
+  @grow_by(speech.bytes() - @speech(number).bytes())
+  @speeches.put(number, speech)
+}
+
+pub fn Play.remove(edit self, number: Int) {
+  count = @speeches.size()
+  @grow_by(-@speech(number).bytes())
+
+  @speeches.remove(number)
+  for later in number + 1..=count { @renumber(later, later - 1) }
+}
+
+fn Play.renumber(edit self, from: Int, to: Int) {
+  speech = @speeches.get(from) else panic("the speeches are numbered with no gaps")
+  @speeches.remove(from)
+  @speeches.insert(to, speech)
 }
 
 fn Play.grow_by(edit self, bytes: Int) {

@@ -4,8 +4,13 @@ import ./play { Speech }
 import ./rejection { Rejection }
 import ./script
 
-// A request that changes what's saved.
-pub type Command = add(Speech)
+// A query only reads, and a command changes what's saved.
+pub type Request = query(Query) | command(Command)
+
+pub type Query = list(speech: Int?)
+pub type Command = prepare(Edit)
+
+pub type Edit = add(Speech) | insert(Int, Speech) | replace(Int, Speech) | remove(Int)
 
 // Returns the token of a connection's first line, which has to be `LOGIN token`.
 pub fn parse_login(line: [u8]) -> Str? {
@@ -13,7 +18,7 @@ pub fn parse_login(line: [u8]) -> Str? {
   if verb.equals_no_case_ascii("LOGIN") { token } else { none }
 }
 
-pub fn parse(line: [u8]) -> Command {
+pub fn parse(line: [u8]) -> Request {
   text = line.utf8() else fail Rejection.text
 
   // A control character could forge a line of a reply, or garble the screen.
@@ -23,7 +28,17 @@ pub fn parse(line: [u8]) -> Command {
 
   (verb, rest) = first_word(text)
   match verb.upper_ascii() {
-    "ADD" => :add(parse_speech(rest))
+    "ADD" => :command(:prepare(:add(parse_speech(rest))))
+    "INSERT" => {
+      (number, speech) = first_word(rest)
+      :command(:prepare(:insert(parse_number(number), parse_speech(speech))))
+    }
+    "REPLACE" => {
+      (number, speech) = first_word(rest)
+      :command(:prepare(:replace(parse_number(number), parse_speech(speech))))
+    }
+    "REMOVE" => :command(:prepare(:remove(parse_number(rest))))
+    "LIST" => :query(:list(parse_optional_number(rest)))
     else => fail Rejection.unknown
   }
 }
@@ -33,6 +48,12 @@ fn first_word(text: Str) -> (Str, Str) {
   trimmed = text.trim()
   word = trimmed.words().first() else ""
   (word, trimmed.trim_prefix(word).trim())
+}
+
+fn parse_number(text: Str) -> Int { text.parse_digits(10) else fail Rejection.args }
+
+fn parse_optional_number(text: Str) -> Int? {
+  if text.is_empty() { none } else { parse_number(text) }
 }
 
 fn parse_speech(text: Str) -> Speech {

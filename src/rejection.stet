@@ -4,6 +4,8 @@ pub table Rejection | explanation: Str {
   unknown           | "there's no such command"
   text              | "a line has to be UTF-8, without control characters"
   long              | "the line is too long, so split the speech"
+  args              | "that isn't what this command takes"
+  missing           | "there's nothing with that number"
   pair              | "write a speech as ORIGINAL | TRANSLATION"
   empty             | "the original and the translation both need words"
   pauses            | "mark the same pauses in the original and in the translation"

@@ -1,11 +1,20 @@
 // The wording of replies. Each is any number of tagged lines, and then one that begins OK or ERR.
-import ./play { Speech }
+import ./play { Play, Speech }
 import ./rejection { Rejection }
 import ./script
 
 pub fn refusal(reason: Rejection) -> Text { "ERR {reason.name} {reason.explanation}\n" }
 
-pub fn caption_lines(number: Int, speech: Speech) -> Text {
+pub fn whole_play(play: Play) -> Text {
+  lines = play.speeches.all().map(row => caption_lines(row.key(), row.value())).join("")
+  "{lines}OK {play.speeches.size().with_noun("speech", "speeches")}\n"
+}
+
+pub fn one_speech(number: Int, speech: Speech) -> Text {
+  "{caption_lines(number, speech)}OK speech {number}\n"
+}
+
+fn caption_lines(number: Int, speech: Speech) -> Text {
   var lines = ""
   for index in 0..speech.captions.size {
     lines.add("CAPTION {number}.{index + 1} {both_languages(speech, index)}\n")

@@ -1,4 +1,5 @@
 // Handles one connection. A change gets its reply only once it's on disk.
+import cores
 import error
 import net
 import tasks
@@ -8,6 +9,7 @@ import server/listener
 import server/rules
 import ./commands
 import ./protocol
+import ./queries
 import ./rejection { Rejection }
 import ./replies
 import ./state { database }
@@ -66,8 +68,16 @@ fn respond(line: [u8]) -> Text {
   }
 }
 
-fn carry_out(command: protocol.Command) -> Text {
-  database.change(rules.no_caller(), (state, _) => commands.run(edit state, command))
+fn carry_out(request: protocol.Request) -> Text {
+  match request {
+    :command(command) =>
+      database.change(rules.no_caller(), (state, _) => commands.run(edit state, command))
+    :query(query) => {
+      // A query may read the whole play, which mustn't delay another connection's cue.
+      snapshot = database.state()
+      cores.compute(() => queries.run(snapshot, query)) else fail Rejection.busy
+    }
+  }
 }
 
 pub fn send_goodbye(socket: net.Conn, reason: listener.EndReason) {
