@@ -4,7 +4,7 @@ import ./protocol
 import ./queries
 import ./state { State }
 
-pub data Desk { state: State = State {} }
+pub data Desk { state: State = State {}, now: Moment = Moment.epoch() }
 
 pub fn Desk.new(speeches: [Str]) -> Desk {
   var desk = Desk {}
@@ -21,6 +21,6 @@ pub fn Desk.send(edit self, line: Str) -> Text {
 fn Desk.carry_out(edit self, request: protocol.Request) -> Text {
   match request {
     :query(query) => queries.run(@state, query)
-    :command(command) => commands.run(edit @state, command)
+    :command(command) => commands.run(edit @state, command, @now)
   }
 }

@@ -30,8 +30,8 @@ fn refusal_of(line: Str) -> Text {
 
 test "a stranger is disconnected, and their later lines aren't run" {
   with_server(() => {
-    first_line = each("LOGIN wrong", "LOGIN", "", "ADD α | a", token)
-    reply = write_bytes("stranger", "{first_line}\nADD α | a\n", 10s)
+    opening = each("LOGIN wrong", "LOGIN", "", "ADD α | a", token)
+    reply = write_bytes("stranger", "{opening}\nADD α | a\n", 10s)
     expect reply.bytes() == "ERR login begin with LOGIN and the operator's token\n"
     expect reply.is_closed()
     expect send("desk", "ADD α | a").ends_with("OK speech 1")
@@ -70,6 +70,37 @@ test "speeches that are added at once get different numbers" {
     for i in 0..3 { log_in("desk-{i}") }
     replies = simulate(only: [], () => tasks.map_index(3, i => send("desk-{i}", "ADD α | a")))
     expect replies.sorted() == [1, 2, 3].map(n => "CAPTION {n}.1 α | a\nOK speech {n}")
+  })
+}
+
+// Starts a performance of three captions, 1.1 to 1.3.
+fn start_performance() {
+  expect send("desk", "ADD α // β // γ | a // b // c").ends_with("OK speech 1")
+  expect send("desk", "START").ends_with("OK performance 1")
+}
+
+fn first_line(reply: Str) -> Text { reply.cut('\n').0 }
+
+test "cues that are sent at once each advance by one caption" {
+  with_server(() => {
+    start_performance()
+    for i in 0..3 { log_in("desk-{i}") }
+    replies = simulate(only: [], () => tasks.map_index(3, i => send("desk-{i}", "NEXT")))
+    expect replies.map(reply => first_line(reply)).sorted()
+      == ["SHOW 1.1 a", "SHOW 1.2 b", "SHOW 1.3 c"]
+  })
+}
+
+test "a performance can't start just as its only speech is removed" {
+  with_server(() => {
+    log_in("other")
+    _ = send("desk", "ADD α | a")
+    (started, removed) = simulate(
+      only: [],
+      () => tasks.all(() => send("desk", "START"), () => send("other", "REMOVE 1")),
+    )
+    expect (started.ends_with("OK performance 1") and removed.starts_with("ERR performing"))
+      or (started.starts_with("ERR no_play") and removed == "OK")
   })
 }
 

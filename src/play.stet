@@ -14,6 +14,20 @@ fn Speech.bytes(self) -> Int {
   @captions.sum(caption => (caption.original + caption.translation).sum(word => word.size + 1))
 }
 
+// Where a caption is. Both numbers count from 1, and it's written as in 12.3.
+pub data Position { speech: Int, caption: Int }
+
+pub Position is Ordered, store.Row
+
+pub Position is Shown {
+  fn text(self) -> Text { "{@speech}.{@caption}" }
+}
+
+// Before the first cue there's no place, and the whole play is ahead.
+pub fn Position.is_ahead_of(self, place: Position?) -> Bool {
+  if place is some(current) { self > current } else { true }
+}
+
 pub type Play {
   pub readonly speeches: store.Table<Int, Speech> = store.Table(max_rows: max_speeches),
   bytes: Int = 0,
@@ -26,6 +40,37 @@ pub fn Play.new() -> Play { Play {} }
 pub fn Play.speech(self, number: Int) -> Speech {
   @speeches.get(number) else fail Rejection.missing
 }
+
+// ## Moving through the play
+
+pub fn Play.text_at(self, position: Position) -> Text? {
+  if not (1 <= position.caption <= @caption_count(position.speech)) { return none }
+  @speeches.read(position.speech, speech => speech.captions[position.caption - 1].text())
+}
+
+// With no place, this is the play's first caption.
+pub fn Play.after(self, place: Position?) -> Position? {
+  current = place else return @start_of(1)
+  if current.caption == @caption_count(current.speech) { return @start_of(current.speech + 1) }
+  Position { ..current, caption: current.caption + 1 }
+}
+
+pub fn Play.before(self, current: Position) -> Position? {
+  if current.caption > 1 { return Position { ..current, caption: current.caption - 1 } }
+  earlier = try @start_of(current.speech - 1)
+  Position { ..earlier, caption: @caption_count(earlier.speech) }
+}
+
+fn Play.start_of(self, speech: Int) -> Position? {
+  if @speeches.has(speech) { Position { speech, caption: 1 } } else { none }
+}
+
+// A speech that doesn't exist has no captions.
+fn Play.caption_count(self, number: Int) -> Int {
+  @speeches.read(number, speech => speech.captions.size) else 0
+}
+
+// ## Editing
 
 // The speech gets this number, which may be one past the last. Those from there on move down.
 pub fn Play.insert(edit self, number: Int, take speech: Speech) {

@@ -1,14 +1,15 @@
 // Parses a line into a request.
 import ./captions
-import ./play { Speech }
+import ./play { Position, Speech }
 import ./rejection { Rejection }
 import ./script
+import ./stage { Direction }
 
 // A query only reads, and a command changes what's saved.
 pub type Request = query(Query) | command(Command)
 
-pub type Query = list(speech: Int?)
-pub type Command = prepare(Edit)
+pub type Query = list(speech: Int?) | status
+pub type Command = prepare(Edit) | start | cue(Direction) | end
 
 pub type Edit = add(Speech) | insert(Int, Speech) | replace(Int, Speech) | remove(Int)
 
@@ -39,8 +40,23 @@ pub fn parse(line: [u8]) -> Request {
     }
     "REMOVE" => :command(:prepare(:remove(parse_number(rest))))
     "LIST" => :query(:list(parse_optional_number(rest)))
-    else => fail Rejection.unknown
+    "GO" => :command(:cue(:go(parse_position(rest))))
+    other => {
+      request = without_arguments(other) else fail Rejection.unknown
+      if not rest.is_empty() { fail Rejection.args }
+      request
+    }
   }
+}
+
+table without_arguments(verb: Str) -> Request? {
+  "START"  => :command(:start)
+  "NEXT"   => :command(:cue(:next))
+  "BACK"   => :command(:cue(:back))
+  "BLANK"  => :command(:cue(:blank))
+  "END"    => :command(:end)
+  "STATUS" => :query(:status)
+  else     => none
 }
 
 // Returns the first word and the rest, without the spaces around them.
@@ -54,6 +70,12 @@ fn parse_number(text: Str) -> Int { text.parse_digits(10) else fail Rejection.ar
 
 fn parse_optional_number(text: Str) -> Int? {
   if text.is_empty() { none } else { parse_number(text) }
+}
+
+// A speech's number alone stands for its first caption.
+fn parse_position(text: Str) -> Position {
+  (speech, caption) = text.cut('.')
+  Position { speech: parse_number(speech), caption: parse_number(caption else "1") }
 }
 
 fn parse_speech(text: Str) -> Speech {

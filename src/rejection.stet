@@ -11,6 +11,12 @@ pub table Rejection | explanation: Str {
   pauses            | "mark the same pauses in the original and in the translation"
   wide              | "a word of the translation is too wide for a caption"
   play_full         | "the play has no room for this speech"
+  performing        | "a performance is running, so END it first"
+  preparing         | "no performance is running, so START one first"
+  no_play           | "the play has no speeches"
+  at_start          | "there's no earlier caption"
+  at_end            | "there's no later caption"
+  cues_full         | "this performance has had too many cues, so END it and START another"
   busy              | "the server is too busy, so try again"
   unsaved           | "the change couldn't be saved, and wasn't made"
   unsure            | "the change may not have been saved, so check before you repeat it"

@@ -2,8 +2,26 @@
 import ./play { Play, Speech }
 import ./rejection { Rejection }
 import ./script
+import ./stage { Stage, Surtitle }
 
 pub fn refusal(reason: Rejection) -> Text { "ERR {reason.name} {reason.explanation}\n" }
+
+// What the audience sees, and the caption that the operator should be listening for.
+pub fn status(stage: Stage, play: Play) -> Text {
+  var lines = screen_line(stage.screen())
+  if not stage.is_performing() { return "{lines}OK preparing\n" }
+
+  if play.after(stage.place()) is some(next) {
+    lines.add("COMING {next} {both_languages(play.speech(next.speech), next.caption - 1)}\n")
+  }
+
+  "{lines}OK performance {stage.performances.size()}\n"
+}
+
+fn screen_line(screen: Surtitle?) -> Text {
+  surtitle = screen else return "BLANK\n"
+  "SHOW {surtitle.position} {surtitle.text}\n"
+}
 
 pub fn whole_play(play: Play) -> Text {
   lines = play.speeches.all().map(row => caption_lines(row.key(), row.value())).join("")

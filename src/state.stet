@@ -2,13 +2,22 @@
 import server/saved_state
 import server/store
 import ./play { Play }
+import ./stage { Stage }
 
-pub data State { play: Play = Play() }
+pub data State { play: Play = Play(), stage: Stage = Stage() }
 
 pub State is store.Tables
 
 pub const database = saved_state.Database<State>.new()
 
 pub State is saved_state.Stored {
-  fn rules(_before: State, _after: State, edit _tx: saved_state.Tx) {}
+  // This runs after every change, and nothing is saved if a rule is broken.
+  fn rules(before: State, after: State, edit tx: saved_state.Tx) {
+    play_is_fixed = not after.stage.is_performing()
+      or after.play.speeches.all_changes(before.play.speeches, (_, _, _) => false)
+    tx.guard_rule("the play doesn't change during a performance", play_is_fixed)
+
+    cues_are_fixed = after.stage.cues.all_old_rows(before.stage.cues, _ => false)
+    tx.guard_rule("a recorded cue is never changed or removed", cues_are_fixed)
+  }
 }

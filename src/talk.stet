@@ -71,7 +71,7 @@ fn respond(line: [u8]) -> Text {
 fn carry_out(request: protocol.Request) -> Text {
   match request {
     :command(command) =>
-      database.change(rules.no_caller(), (state, _) => commands.run(edit state, command))
+      database.change(rules.no_caller(), (state, tx) => commands.run(edit state, command, tx.now))
     :query(query) => {
       // A query may read the whole play, which mustn't delay another connection's cue.
       snapshot = database.state()

@@ -1,0 +1,125 @@
+// What the audience sees, and the record of what they've seen. Only `Stage.cue` changes the screen
+// during a performance, so the record can't miss a change.
+import server/store
+import ./play { Play, Position }
+import ./rejection { Rejection }
+
+// A long play takes about 2,000.
+const max_cues = 50_000
+
+// A caption on the screen. It has its own copy of the text, so that a report stays true after the
+// play is edited.
+pub data Surtitle { position: Position, text: Text }
+
+// How a caption lies from the last one that was shown.
+pub type Move = next | skip | back
+
+pub type Action = show(Move, Surtitle) | blank
+pub data Cue { at: Moment, action: Action }
+
+pub data Performance { began: Moment, ended: Moment? = none }
+
+pub type Mode =
+  | preparing
+  | opening  // A performance has started, and has had no caption yet.
+  | showing(Surtitle)
+  | blanked(after: Position)
+
+pub type Stage {
+  pub readonly mode: Mode = :preparing,
+  // These are numbered from 1, and only the last can still be running.
+  pub readonly performances: store.Table<Int, Performance> = store.Table(),
+  // The key is a performance's number, and how many of its cues came earlier.
+  pub readonly cues: store.Table<(Int, Int), Cue> = store.Table(),
+}
+
+pub Stage is store.Tables
+
+pub fn Stage.new() -> Stage { Stage {} }
+
+pub fn Stage.is_performing(self) -> Bool { @mode is not :preparing }
+
+// What the audience sees, or none if the screen is blank.
+pub fn Stage.screen(self) -> Surtitle? {
+  if @mode is :showing(surtitle) { surtitle } else { none }
+}
+
+// The latest caption of the performance that's running.
+pub fn Stage.place(self) -> Position? {
+  match @mode {
+    :preparing | :opening => none
+    :showing(surtitle) => surtitle.position
+    :blanked(position) => position
+  }
+}
+
+pub fn Stage.check_preparing(self) {
+  if @is_performing() { fail Rejection.performing }
+}
+
+fn Stage.check_performing(self) {
+  if not @is_performing() { fail Rejection.preparing }
+}
+
+// ## Starting and ending
+
+pub fn Stage.start(edit self, play: Play, now: Moment) {
+  @check_preparing()
+  if play.speeches.size() == 0 { fail Rejection.no_play }
+  @performances.insert(@performances.size() + 1, Performance { began: now })
+  @mode = :opening
+}
+
+pub fn Stage.end(edit self, now: Moment) {
+  @check_performing()
+  is_recorded = @performances.update(@performances.size(), latest => { latest.ended = now })
+  if not is_recorded { panic("a performance is recorded when it starts") }
+  @mode = :preparing
+}
+
+// ## Cues
+
+pub type Direction = next | back | go(Position) | blank
+
+pub fn Stage.follow(edit self, direction: Direction, play: Play, now: Moment) {
+  // A cue that's refused leaves the screen as it was.
+  claim if fails { @mode == old @mode }
+
+  @check_performing()
+  match direction {
+    :next => @show(play, play.after(@place()) else fail Rejection.at_end, now)
+    :back => @show(play, @one_back(play) else fail Rejection.at_start, now)
+    :go(position) => @show(play, position, now)
+    :blank => if @screen() is some(surtitle) { @cue(:blank, :blanked(surtitle.position), now) }
+  }
+}
+
+// From a blank screen, that's the caption that was taken down.
+fn Stage.one_back(self, play: Play) -> Position? {
+  if @mode is :blanked(position) { position } else { play.before(try @place()) }
+}
+
+fn Stage.show(edit self, play: Play, position: Position, now: Moment) {
+  surtitle = Surtitle { position, text: play.text_at(position) else fail Rejection.missing }
+
+  // The audience would see no change, so the caption's time on the screen runs on.
+  if @screen() == surtitle { return }
+
+  move: Move = if play.after(@place()) == position {
+    :next
+  } else if position.is_ahead_of(@place()) {
+    :skip
+  } else {
+    :back
+  }
+
+  @cue(:show(move, surtitle), :showing(surtitle), now)
+}
+
+fn Stage.cue(edit self, take action: Action, take mode: Mode, now: Moment) {
+  performance = @performances.size()
+  count = @cues.count_under(performance)
+  if count >= max_cues { fail Rejection.cues_full }
+  @cues.insert((performance, count), Cue { at: now, action })
+  @mode = mode
+}
