@@ -30,7 +30,7 @@ fn refusal_of(line: Str) -> Text {
 
 test "a stranger is disconnected, and their later lines aren't run" {
   with_server(() => {
-    opening = each("LOGIN wrong", "LOGIN", "", "ADD α | a", token)
+    opening = each("LOGIN wrong", "LOGIN", "", "WATCH", "ADD α | a", token)
     reply = write_bytes("stranger", "{opening}\nADD α | a\n", 10s)
     expect reply.bytes() == "ERR login begin with LOGIN and the operator's token\n"
     expect reply.is_closed()
@@ -101,6 +101,27 @@ test "a performance can't start just as its only speech is removed" {
     )
     expect (started.ends_with("OK performance 1") and removed.starts_with("ERR performing"))
       or (started.starts_with("ERR no_play") and removed == "OK")
+  })
+}
+
+// Returns what the projector has been sent since it was last asked.
+fn projected() -> Text { write_bytes("projector", "", 1s).bytes().utf8_lossy() }
+
+test "a projector is told of each change to the screen, and of nothing else" {
+  with_server(() => {
+    log_in("projector")
+    expect send("projector", "WATCH") == "BLANK"
+    start_performance()
+    wait(1h)
+    for line in ["NEXT", "GO 1.1", "GO 9", "BLANK", "BLANK", "GO 1.3"] { _ = send("desk", line) }
+    expect projected() == "SHOW 1.1 a\nBLANK\nSHOW 1.3 c\n"
+
+    log_in("latecomer")
+    expect send("latecomer", "watch") == "SHOW 1.3 c"
+    expect send("latecomer", "BACK") == ""
+
+    _ = send("desk", "END")
+    expect projected() == "BLANK\n"
   })
 }
 

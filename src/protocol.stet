@@ -19,6 +19,9 @@ pub fn parse_login(line: [u8]) -> Str? {
   if verb.equals_no_case_ascii("LOGIN") { token } else { none }
 }
 
+// WATCH isn't a request with a reply. It turns the connection into a screen for good.
+pub fn is_watch(line: [u8]) -> Bool { line.trim().equals_no_case_ascii("WATCH") }
+
 pub fn parse(line: [u8]) -> Request {
   text = line.utf8() else fail Rejection.text
 

@@ -18,7 +18,7 @@ pub fn status(stage: Stage, play: Play) -> Text {
   "{lines}OK performance {stage.performances.size()}\n"
 }
 
-fn screen_line(screen: Surtitle?) -> Text {
+pub fn screen_line(screen: Surtitle?) -> Text {
   surtitle = screen else return "BLANK\n"
   "SHOW {surtitle.position} {surtitle.text}\n"
 }

@@ -52,7 +52,28 @@ fn converse(edit connection: listener.Connection) {
       continue
     }
 
+    if protocol.is_watch(line) { return project(edit connection) }
     if not line.trim().is_empty() { connection.send(respond(line)) }
+  }
+}
+
+// Sends what the audience should see, and again whenever that changes. A projector that falls
+// behind skips to the present, and whatever is typed at it is ignored.
+fn project(edit connection: listener.Connection) {
+  var last_sent = ""
+  loop {
+    screen = database.state().stage.screen()
+    line = replies.screen_line(screen)
+    if line != last_sent { connection.send(line) }
+    last_sent = line
+
+    news = database.watch(state => state.stage.screen() != screen) catch e {
+      Log.line("can't watch the screen: {e}")
+      fail listener.EndReason.aborted
+    }
+
+    connection.mark_idle()
+    _ = connection.read_line_or(max_line_size, news.key, () => news.is_due())
   }
 }
 
