@@ -1,0 +1,103 @@
+// Scores how well the words that the operator heard match a stretch of the play.
+import unicode
+
+// ## Keys
+
+// Returns the words of a text in the form that's compared: without case, punctuation, accents,
+// breathings or iota subscripts. `text_search.fold` wouldn't do, as it leaves polytonic Greek
+// alone.
+pub fn keys(text: Str) -> List<Text> {
+  var found = List<Text>(), key = ""
+  for c in unicode.nfkd(text).chars {
+    match role_of(c) {
+      :letter => key.push_char(unicode.fold_char(c))
+      :ignored => {}
+      :separator => if not key.is_empty() { found.push(replace(edit key, "")) }
+    }
+  }
+
+  if not key.is_empty() { found.push(key) }
+  found
+}
+
+type Role = letter | ignored | separator
+
+// Some editions mark an elision with this, which Unicode calls a letter.
+const letter_apostrophe: Char = '\u{2bc}'
+
+fn role_of(c: Char) -> Role {
+  if c == letter_apostrophe { return :separator }
+  if unicode.is_letter(c) or unicode.is_digit(c) { return :letter }
+  if unicode.category(c) is :nonspacing_mark or unicode.is_default_ignorable(c) {
+    :ignored
+  } else {
+    :separator
+  }
+}
+
+// ## Scores
+
+const same_word_points = 4
+const same_stem_points = 2
+
+// What's lost for each word of the play that comes between two that were heard.
+const gap_points = 1
+
+// Words that begin with this many of the same letters nearly match. That allows for an ending that
+// was misheard, or that the operator had no time to type.
+const stem_letters = 4
+
+data HeardWord { key: Text, stem: Text? }
+
+fn HeardWord.new(key: Str) -> HeardWord {
+  HeardWord {
+    key,
+    stem: if key.char_count() >= stem_letters {
+      unicode.first_graphemes(key, stem_letters)
+    } else {
+      none
+    },
+  }
+}
+
+fn HeardWord.points_for(self, key: Str) -> Int {
+  if key == @key { return same_word_points }
+  if @stem is some(stem) and key.starts_with(stem) { same_stem_points } else { 0 }
+}
+
+// Reads one language of the play from its start, and lines the heard words up with it in order
+// (a local alignment, as in Smith-Waterman). A match may run across captions and speeches.
+pub type Scanner {
+  heard: List<HeardWord>,
+  // `carried[i]` is the best that the heard words before number i have scored, less the gap since.
+  carried: List<Int>,
+} where heard.size > 0 and carried.size == heard.size + 1
+
+pub fn Scanner.new(heard: [Text]) -> Scanner {
+  require heard.size > 0
+
+  Scanner { heard: heard.map(key => HeardWord(key)), carried: List.filled(heard.size + 1, 0) }
+}
+
+// Reads the next caption, and returns the score of the best match that ends in it. That's 100 if
+// all the heard words come in a row, and 0 if the caption has none of them.
+pub fn Scanner.score_next(edit self, caption: Str) -> Int {
+  var best = 0
+  for key in keys(caption) { best = max(best, @read_word(key)) }
+
+  100 * best / (same_word_points * @heard.size)
+}
+
+// Returns the points of the best match that ends with this word.
+fn Scanner.read_word(edit self, key: Str) -> Int {
+  var best = 0, before_this_word = 0
+  for i, heard in @heard {
+    points = heard.points_for(key)
+    if points > 0 { best = max(best, before_this_word + points) }
+
+    before_this_word = @carried[i + 1]
+    @carried[i + 1] = max(best, before_this_word - gap_points)
+  }
+
+  best
+}

@@ -1,0 +1,82 @@
+test "case, accents, breathings and punctuation don't count" {
+  spelling =
+    each("Ὦ ΤΎΜΒΟΣ, τῷ Ἅιδῃ·", "ω τυμβος τω αιδη", "«ώ τύμβος»—τώ Άϊδη;", "ω τυμ\u{ad}βοϲ τω αιδη")
+  expect keys(each(spelling, unicode.nfd(spelling))) == ["ω", "τυμβοσ", "τω", "αιδη"]
+}
+
+expect keys("Créon’s ﬁnal décret") == ["creon", "s", "final", "decret"]
+expect keys("… \u{301} //").is_empty()
+
+test "every way of marking an elision is the same" {
+  expect keys("ἀλλ{each("'", "’", "᾽", "ʼ", "᾿", "\u{313}", "")} ἐγώ") == ["αλλ", "εγω"]
+}
+
+test "every Greek and accented Latin letter has the key of its bare letter" {
+  for (first, last) in [(0xc0, 0x24f), (0x386, 0x3ce), (0x1e00, 0x1fff)] {
+    for code in first..=last {
+      letter = Char.of(u32(code)) else panic("these are all characters")
+      if not unicode.is_letter(letter) { continue }
+      bare = unicode.nfd("{letter}").char_list()[0]
+      expect keys("κ{letter}ν") == keys("κ{bare}ν")
+
+      // These three hold a dot or an apostrophe, which divides them as it does when it's typed.
+      expect keys("κ{letter}ν").size == if letter is 'Ŀ' | 'ŀ' | 'ŉ' { 2 } else { 1 }
+    }
+  }
+}
+
+fn scores(heard: Str, captions: [Str]) -> List<Int> {
+  var scanner = Scanner(keys(heard))
+  captions.map(caption => scanner.score_next(caption))
+}
+
+test "a whole phrase beats one with a gap, a wrong ending, a missing word or the wrong order" {
+  (caption, score) = each(
+    ("Ἔρως ἀνίκατε μάχαν", 100),
+    ("Ἔρως ὦ ἀνίκατε μάχαν", 91),
+    ("Ἔρως ἀνίκητε μάχαν", 83),
+    ("Ἔρως ἀνίκατε", 66),
+    ("μάχαν ἀνίκατε Ἔρως", 33),
+    ("πολλὰ τὰ δεινά", 0),
+  )
+  expect scores("ερως ανικατε μαχαν", [caption]) == [score]
+}
+
+test "a phrase that spans captions scores where it ends" {
+  expect scores("b c", ["a b", "", "c d", "e"]) == [50, 0, 100, 0]
+}
+
+test "one word of the play can't match two that were heard" {
+  expect scores("ιω ιω", ["ἰώ"]) == [50]
+}
+
+// Only the last two share a stem.
+type Word = io | iou | oimoi | oimot
+
+// Tries every way of pairing heard words with spoken ones, in order, that ends with the last
+// spoken.
+fn slow_points(heard: [Word], spoken: [Word]) -> Int {
+  last = spoken.size - 1
+  var best = 0
+  for i, word in heard {
+    is_near = word is :oimoi | :oimot and spoken[last] is :oimoi | :oimot
+    if word != spoken[last] and not is_near { continue }
+    points = if word == spoken[last] { 4 } else { 2 }
+    best = max(best, points)
+    for end in 1..=last {
+      best = max(best, slow_points(heard[..i], spoken[..end]) - (last - end) + points)
+    }
+  }
+
+  best
+}
+
+type Heard = List<Word> where 1 <= it.size <= 4
+type Spoken = List<Word> where it.size <= 16
+
+test "the scanner agrees with trying every pairing" (heard: Heard, spoken: Spoken) {
+  var scanner = Scanner(heard.map(word => copy word.name))
+  for at, word in spoken {
+    expect scanner.score_next(word.name) == 25 * slow_points(heard, spoken[..at + 1]) / heard.size
+  }
+}
