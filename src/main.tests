@@ -125,6 +125,26 @@ test "a projector is told of each change to the screen, and of nothing else" {
   })
 }
 
+test "searching never changes what the audience sees, even while another desk cues" {
+  with_server(() => {
+    start_performance()
+    for connection in ["projector", "prompter"] { log_in(connection) }
+    before = send("desk", "NEXT")
+    expect send("projector", "WATCH") == "SHOW 1.1 a"
+
+    for words in ["γ", "α", "", "NEXT", "γ\rNEXT"] { _ = send("desk", "FIND {words}") }
+    expect send("desk", "STATUS") == before
+    expect projected() == ""
+
+    (found, _) = simulate(
+      only: [],
+      () => tasks.all(() => send("prompter", "FIND γ"), () => send("desk", "NEXT")),
+    )
+    expect found == "MATCH 1.3 100 ahead γ | c\nOK 1 match"
+    expect projected() == "SHOW 1.2 b\n"
+  })
+}
+
 test "a shutdown doesn't wait for an idle client" {
   with_server(() => {
     expect send("desk", "DANCE") == "ERR unknown there's no such command"

@@ -1,14 +1,16 @@
 // Parses a line into a request.
 import ./captions
+import ./matching
 import ./play { Position, Speech }
 import ./rejection { Rejection }
 import ./script
+import ./search { Heard }
 import ./stage { Direction }
 
 // A query only reads, and a command changes what's saved.
 pub type Request = query(Query) | command(Command)
 
-pub type Query = list(speech: Int?) | status
+pub type Query = list(speech: Int?) | status | find(Heard)
 pub type Command = prepare(Edit) | start | cue(Direction) | end
 
 pub type Edit = add(Speech) | insert(Int, Speech) | replace(Int, Speech) | remove(Int)
@@ -31,7 +33,14 @@ pub fn parse(line: [u8]) -> Request {
   }
 
   (verb, rest) = first_word(text)
-  match verb.upper_ascii() {
+  parse_request(verb.upper_ascii(), rest)
+}
+
+fn parse_request(verb: Str, rest: Str) -> Request {
+  // Whatever words follow FIND, they're never taken for a command.
+  claim if succeeds and verb == "FIND" { result is :query(_) }
+
+  match verb {
     "ADD" => :command(:prepare(:add(parse_speech(rest))))
     "INSERT" => {
       (number, speech) = first_word(rest)
@@ -44,6 +53,7 @@ pub fn parse(line: [u8]) -> Request {
     "REMOVE" => :command(:prepare(:remove(parse_number(rest))))
     "LIST" => :query(:list(parse_optional_number(rest)))
     "GO" => :command(:cue(:go(parse_position(rest))))
+    "FIND" => :query(:find(Heard.of(matching.keys(rest)) else fail Rejection.words))
     other => {
       request = without_arguments(other) else fail Rejection.unknown
       if not rest.is_empty() { fail Rejection.args }

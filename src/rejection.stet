@@ -17,6 +17,7 @@ pub table Rejection | explanation: Str {
   at_start          | "there's no earlier caption"
   at_end            | "there's no later caption"
   cues_full         | "this performance has had too many cues, so END it and START another"
+  words             | "search for between 1 and 20 words"
   busy              | "the server is too busy, so try again"
   unsaved           | "the change couldn't be saved, and wasn't made"
   unsure            | "the change may not have been saved, so check before you repeat it"

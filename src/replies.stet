@@ -1,5 +1,6 @@
 // The wording of replies. Each is any number of tagged lines, and then one that begins OK or ERR.
-import ./play { Play, Speech }
+import ./play { Play, Position, Speech }
+import ./ranking { Match }
 import ./rejection { Rejection }
 import ./script
 import ./stage { Stage, Surtitle }
@@ -12,7 +13,7 @@ pub fn status(stage: Stage, play: Play) -> Text {
   if not stage.is_performing() { return "{lines}OK preparing\n" }
 
   if play.after(stage.place()) is some(next) {
-    lines.add("COMING {next} {both_languages(play.speech(next.speech), next.caption - 1)}\n")
+    lines.add("COMING {next} {both_languages_at(play, next)}\n")
   }
 
   "{lines}OK performance {stage.performances.size()}\n"
@@ -21,6 +22,23 @@ pub fn status(stage: Stage, play: Play) -> Text {
 pub fn screen_line(screen: Surtitle?) -> Text {
   surtitle = screen else return "BLANK\n"
   "SHOW {surtitle.position} {surtitle.text}\n"
+}
+
+pub fn matches(ranked: [Match], play: Play, place: Position?) -> Text {
+  var lines = ""
+  for Match { position, score } in ranked {
+    side = if position.is_ahead_of(place) {
+      "ahead"
+    } else if place == position {
+      "here"
+    } else {
+      "behind"
+    }
+
+    lines.add("MATCH {position} {score} {side} {both_languages_at(play, position)}\n")
+  }
+
+  "{lines}OK {ranked.size.with_noun("match", "matches")}\n"
 }
 
 pub fn whole_play(play: Play) -> Text {
@@ -39,6 +57,10 @@ fn caption_lines(number: Int, speech: Speech) -> Text {
   }
 
   lines
+}
+
+fn both_languages_at(play: Play, position: Position) -> Text {
+  both_languages(play.speech(position.speech), position.caption - 1)
 }
 
 // A caption as the operator sees it, with a mark if a pause follows.

@@ -7,6 +7,7 @@ import server/auth_throttle
 import server/config
 import server/listener
 import server/rules
+import server/saved_state
 import ./commands
 import ./protocol
 import ./queries
@@ -90,6 +91,9 @@ fn respond(line: [u8]) -> Text {
 }
 
 fn carry_out(request: protocol.Request) -> Text {
+  // Searching never changes the caption that the audience sees, which is kept in the database.
+  claim if request is :query(_) { saved_state.Database.change never called }
+
   match request {
     :command(command) =>
       database.change(rules.no_caller(), (state, tx) => commands.run(edit state, command, tx.now))

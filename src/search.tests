@@ -1,0 +1,71 @@
+import ./desk { Desk }
+
+const refrain =
+  "αἴλινον αἴλινον εἰπέ, τὸ δ᾽ εὖ νικάτω. | Sing sorrow, sorrow, but let the good prevail."
+
+// The refrain is speeches 2, 4 and 6.
+fn agamemnon() -> Desk {
+  var desk = Desk([
+    "κύριός εἰμι θροεῖν // ὅδιον κράτος | I have power to tell // of the omen on the road",
+    refrain,
+    "κεδνὸς δὲ στρατόμαντις ἰδὼν | The army's wise seer saw",
+    refrain,
+    "τόσον περ εὔφρων ἁ καλά | So kind is the lovely goddess",
+    refrain,
+    "Ζεύς, ὅστις ποτ᾽ ἐστίν, εἰπέ | Zeus, whoever he may be",
+  ])
+  _ = desk.send("START")
+  desk
+}
+
+fn offered(edit desk: Desk, words: Str) -> Text {
+  reply = desk.send("FIND {words}")
+  reply.lines()
+    .filter_map(line => line.strip_prefix("MATCH "))
+    .map(rest => rest.cut(' ').0)
+    .join(" ")
+}
+
+test "a search shows each match's score, its side of the place, and both languages" {
+  var desk = agamemnon()
+  _ = desk.send("GO 4")
+  expect desk.send("FIND {each("αιλινον ειπε", "αἴλινον εἰπέ,", "ΑΊΛΙΝΟΝ ΕΙΠΈ")}") == """
+    MATCH 6.1 100 ahead {refrain}
+    MATCH 4.1 100 here {refrain}
+    MATCH 2.1 100 behind {refrain}
+    MATCH 7.1 50 ahead Ζεύς, ὅστις ποτ᾽ ἐστίν, εἰπέ | Zeus, whoever he may be
+    OK 4 matches
+    """
+}
+
+test "of a chorus's repeats, the nearest ahead wins, and then the nearest behind" {
+  var desk = agamemnon()
+  expect offered(edit desk, "ευ νικατω") == "2.1 4.1 6.1"
+  for (place, order) in [
+    (1, "2.1 4.1 6.1"),
+    (2, "4.1 6.1 2.1"),
+    (5, "6.1 4.1 2.1"),
+    (7, "6.1 4.1 2.1"),
+    (3, "4.1 6.1 2.1"),
+  ] {
+    _ = desk.send("GO {place}")
+    expect offered(edit desk, "ευ νικατω") == order
+  }
+
+  _ = desk.send("BLANK")
+  expect offered(edit desk, "ευ νικατω") == "4.1 6.1 2.1"
+}
+
+test "words are found across a pause or a speech's end, by their stem, or in translation" {
+  var desk = agamemnon()
+  expect offered(edit desk, "θροειν οδιον") == "1.2 1.1"
+  expect offered(edit desk, "ιδων αιλινον").starts_with("4.1 ")
+  expect offered(edit desk, "στρατ") == "3.1"
+  expect offered(edit desk, "lovely GODDESS") == "5.1"
+}
+
+test "a search needs a few words, and may find nothing" {
+  var desk = agamemnon()
+  expect desk.send("FIND {"κοαξ ".repeat(20)}") == "OK 0 matches"
+  expect desk.send("FIND {each("", "?!", "κοαξ ".repeat(21))}") == "ERR words"
+}
