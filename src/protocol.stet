@@ -10,7 +10,7 @@ import ./stage { Direction }
 // A query only reads, and a command changes what's saved.
 pub type Request = query(Query) | command(Command)
 
-pub type Query = list(speech: Int?) | status | find(Heard)
+pub type Query = list(speech: Int?) | status | find(Heard) | report(performance: Int?)
 pub type Command = prepare(Edit) | start | cue(Direction) | end
 
 pub type Edit = add(Speech) | insert(Int, Speech) | replace(Int, Speech) | remove(Int)
@@ -54,6 +54,7 @@ fn parse_request(verb: Str, rest: Str) -> Request {
     "LIST" => :query(:list(parse_optional_number(rest)))
     "GO" => :command(:cue(:go(parse_position(rest))))
     "FIND" => :query(:find(Heard.of(matching.keys(rest)) else fail Rejection.words))
+    "REPORT" => :query(:report(parse_optional_number(rest)))
     other => {
       request = without_arguments(other) else fail Rejection.unknown
       if not rest.is_empty() { fail Rejection.args }

@@ -2,10 +2,13 @@
 import ./play { Play, Position, Speech }
 import ./ranking { Match }
 import ./rejection { Rejection }
+import ./report
 import ./script
-import ./stage { Stage, Surtitle }
+import ./stage { Cue, Performance, Stage, Surtitle }
 
 pub fn refusal(reason: Rejection) -> Text { "ERR {reason.name} {reason.explanation}\n" }
+
+// ## During a performance
 
 // What the audience sees, and the caption that the operator should be listening for.
 pub fn status(stage: Stage, play: Play) -> Text {
@@ -40,6 +43,42 @@ pub fn matches(ranked: [Match], play: Play, place: Position?) -> Text {
 
   "{lines}OK {ranked.size.with_noun("match", "matches")}\n"
 }
+
+// ## Afterward
+
+pub fn performance_report(number: Int, performance: Performance, cues: [Cue]) -> Text {
+  Performance { began, ended } = performance
+  var lines = "BEGAN {began}\n"
+  for leg in report.path(cues) {
+    stretch = match leg.stretch {
+      :run(arrival, first, last) => "{arrival.name} {first}-{last}"
+      :blank => "blank"
+    }
+
+    lines.add("PATH {minutes_and_seconds(leg.at - began)} {stretch}\n")
+  }
+
+  if ended is some(at) { lines.add("PATH {minutes_and_seconds(at - began)} end\n") }
+
+  for report.Rushed { at, surtitle, shown_ms, needed_ms } in report.rushed(cues, ended) {
+    times = "shown {shown_ms}ms needed {needed_ms}ms"
+    lines.add(
+      "FAST {minutes_and_seconds(at - began)} {surtitle.position} {times} {surtitle.text}\n"
+    )
+  }
+
+  lines.add("OK performance {number}\n")
+  lines
+}
+
+// It's negative if the clock was set back to before the performance began.
+fn minutes_and_seconds(elapsed: Duration) -> Text {
+  sign = if elapsed < 0s { "-" } else { "" }
+  seconds = elapsed.abs().seconds()
+  "{sign}{seconds / 60}:{(seconds % 60).zero_pad(2)}"
+}
+
+// ## The play
 
 pub fn whole_play(play: Play) -> Text {
   lines = play.speeches.all().map(row => caption_lines(row.key(), row.value())).join("")

@@ -1,0 +1,142 @@
+import ./desk { Desk }
+
+const long_caption = "Many are the wonders, and none is more so than man"  // 50 characters
+
+fn started() -> Desk {
+  var desk = Desk(["α // β | a // b", "γ | c", "δ | d", "ε | {long_caption}"])
+  _ = desk.send("START")
+  desk
+}
+
+// Sends each line, and lets `time` pass after it.
+fn perform(edit desk: Desk, lines: [Str], time: Duration) {
+  for line in lines {
+    _ = desk.send(line)
+    desk.now += time
+  }
+}
+
+fn report_lines(edit desk: Desk, tag: Str) -> Text {
+  reply = desk.send("REPORT")
+  reply.lines().filter_map(line => line.strip_prefix("{tag} ")).join(", ")
+}
+
+test "the path shows what was skipped, reordered, repeated and blanked" {
+  var desk = started()
+  perform(
+    edit desk,
+    ["NEXT", "GO 1.2", "GO 3", "BACK", "GO 1", "NEXT", "NEXT", "BLANK", "NEXT"],
+    10s,
+  )
+  perform(edit desk, ["NEXT", "END"], 2s)
+  expect desk.send("REPORT") == """
+    BEGAN 1970-01-01T00:00:00.000Z
+    PATH 0:00 next 1.1-1.2
+    PATH 0:20 skip 3.1-3.1
+    PATH 0:30 back 2.1-2.1
+    PATH 0:40 repeat 1.1-2.1
+    PATH 1:10 blank
+    PATH 1:20 next 3.1-4.1
+    PATH 1:32 end
+    FAST 1:30 4.1 shown 2000ms needed 3000ms {long_caption}
+    OK performance 1
+    """
+}
+
+test "a caption needs 60 ms a character, and at least a second" {
+  (position, needed) = each(("1.1", 1s), ("4.1", 3s))
+  shortfall = each(0ms, 1ms)
+  var desk = started()
+  perform(edit desk, ["GO {position}"], needed - shortfall)
+  perform(edit desk, [each("GO 2", "BLANK", "END")], 1h)
+  expect report_lines(edit desk, "FAST").contains(position) == (shortfall > 0ms)
+}
+
+test "a search, a refused cue or a cue to the same caption doesn't cut its time short" {
+  var desk = started()
+  perform(edit desk, ["GO 4", "FIND α", "NEXT", "GO 9", "GO 4", "END"], 600ms)
+  expect report_lines(edit desk, "PATH") == "0:00 skip 4.1-4.1, 0:03 end"
+  expect report_lines(edit desk, "FAST") == ""
+}
+
+test "each showing is judged, except the one that's still on the screen" {
+  var desk = started()
+  perform(edit desk, ["NEXT", "BLANK", "BACK", "NEXT"], 500ms)
+  expect report_lines(edit desk, "FAST")
+    == "0:00 1.1 shown 500ms needed 1000ms a, 0:01 1.1 shown 500ms needed 1000ms a"
+}
+
+test "a clock that's set back doesn't make a caption too fast" {
+  var desk = started()
+  perform(edit desk, ["NEXT"], -90s)
+  perform(edit desk, ["GO 3", "END"], 5s)
+  expect report_lines(edit desk, "PATH") == "0:00 next 1.1-1.1, -1:30 skip 3.1-3.1, -1:25 end"
+  expect report_lines(edit desk, "FAST") == ""
+}
+
+test "a report stays the same after the play is edited and performed again" {
+  var desk = started()
+  perform(edit desk, ["NEXT", "GO 4", "END"], 500ms)
+  first_night = desk.send("REPORT")
+
+  perform(edit desk, ["REMOVE 4", "REPLACE 1 ω | z", "START", "NEXT", "END"], 5s)
+  expect desk.send("REPORT 1") == first_night
+  expect report_lines(edit desk, "PATH") == "0:05 next 1.1-1.1, 0:10 end"
+  expect desk.send("REPORT {each(0, 3)}") == "ERR missing"
+}
+
+test "there's no report before the first performance" {
+  var desk = Desk([])
+  expect desk.send("REPORT") == "ERR missing"
+}
+
+table Step | line: Str {
+  next     | "NEXT"
+  back     | "BACK"
+  blank    | "BLANK"
+  go_early | "GO 1.2"
+  go_late  | "GO 4"
+  find     | "FIND γ"
+}
+
+type HalfSeconds = Int where 0 <= it <= 6
+
+// What someone in the audience saw. A blank screen's position is "blank".
+data Seen { position: Text, time: Duration = 0s }
+
+// Lists every caption of a path's runs, and its blanks.
+fn spelled_out(legs: Str) -> List<Text> {
+  order: List<Text> = ["1.1", "1.2", "2.1", "3.1", "4.1"]
+  var positions = List<Text>()
+  for leg in legs.split(',') {
+    if leg.ends_with("blank") { positions.push("blank") }
+    [_, _, run] = leg.words().list() else continue
+    positions.append(order.filter(position => run[..3] <= position and position <= run[4..]))
+  }
+
+  positions
+}
+
+test "the report agrees with someone who watches the screen with a stopwatch" (
+  steps: List<(Step, HalfSeconds)>,
+) {
+  var desk = started(), seen: List<Seen> = [Seen { position: "blank" }]
+  for (step, halves) in steps {
+    perform(edit desk, [step.line], halves * 500ms)
+    status = desk.send("STATUS")
+    position = if status.starts_with("SHOW") { status[5..8] } else { "blank" }
+    if position != seen[seen.size - 1].position { seen.push(Seen { position }) }
+    seen[seen.size - 1].time += halves * 500ms
+  }
+
+  _ = desk.send("END")
+  expect spelled_out(report_lines(edit desk, "PATH")) == seen[1..].map(one => copy one.position)
+
+  too_fast = seen.filter(
+    one => one.position != "blank" and one.time < if one.position == "4.1" { 3s } else { 1s }
+  )
+  reply = desk.send("REPORT")
+  reported = reply.lines().filter(line => line.starts_with("FAST"))
+  expect reported.map(line => line.words().list()[2..5].join(" "))
+    == too_fast.map(one => "{one.position} shown {one.time.ms()}ms")
+}
