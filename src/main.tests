@@ -1,6 +1,8 @@
 // These tests run the real main on a simulated network, disk and clock.
 import tasks
-import server/scenarios { checkpoint, power_loss, send_sigterm, start, wait, write_bytes }
+import server/scenarios {
+  checkpoint, power_loss, send_sigterm, set_disk_fault, start, wait, write_bytes,
+}
 
 with scenarios
 
@@ -145,8 +147,62 @@ test "searching never changes what the audience sees, even while another desk cu
   })
 }
 
+test "after a power failure, the performance goes on from the same caption, and is reported whole" {
+  with_server(() => {
+    start_performance()
+    _ = send("desk", "NEXT")
+    before = send("desk", "GO 1.3")
+    wait(5s)
+
+    power_loss()
+    start([])
+    log_in("later")
+    expect send("later", "STATUS") == before
+    _ = send("later", "END")
+
+    report = send("later", "REPORT")
+    expect report.lines().map(line => line.cut(' ').0).join(" ") == "BEGAN PATH PATH PATH FAST OK"
+    expect report.contains("PATH 0:00 next 1.1-1.1\nPATH 0:00 skip 1.3-1.3\n")
+    expect report.contains("FAST 0:00 1.1 shown")
+  })
+}
+
+// This runs many times, with a crash, a power loss or a disk fault at each write in turn.
+test "whatever fails, a cue is shown and recorded or neither, and a confirmed one is kept" {
+  with_server(() => {
+    start_performance()
+    reply = simulate(() => send("desk", "GO 1.2"))
+
+    log_in("later")
+    screen = first_line(send("later", "STATUS"))
+    is_recorded = send("later", "REPORT").contains("skip 1.2-1.2")
+    expect screen == if is_recorded { "SHOW 1.2 b" } else { "BLANK" }
+    if reply.starts_with("SHOW") { expect is_recorded }
+    if reply.starts_with("ERR unsaved") { expect not is_recorded }
+  })
+}
+
+test "a cue that can't be saved isn't shown, and can be sent again" {
+  with_server(() => {
+    start_performance()
+    log_in("projector")
+    expect send("projector", "WATCH") == "BLANK"
+
+    set_disk_fault(:full)
+    expect refusal_of("NEXT") == "unsaved"
+    expect send("desk", "FIND β").ends_with("OK 1 match")
+    expect projected() == ""
+
+    set_disk_fault(:ok)
+    _ = send("desk", "NEXT")
+    expect projected() == "SHOW 1.1 a\n"
+  })
+}
+
 test "a shutdown doesn't wait for an idle client" {
   with_server(() => {
+    log_in("projector")
+    expect send("projector", "WATCH") == "BLANK"
     expect send("desk", "DANCE") == "ERR unknown there's no such command"
     since = checkpoint()
     send_sigterm()
