@@ -142,7 +142,7 @@ test "searching never changes what the audience sees, even while another desk cu
       only: [],
       () => tasks.all(() => send("prompter", "FIND γ"), () => send("desk", "NEXT")),
     )
-    expect found == "MATCH 1.3 100 ahead γ | c\nOK 1 match"
+    expect found == "MATCH 1.3 100 ahead γ | c\nOK matches 1"
     expect projected() == "SHOW 1.2 b\n"
   })
 }
@@ -190,7 +190,7 @@ test "a cue that can't be saved isn't shown, and can be sent again" {
 
     set_disk_fault(:full)
     expect refusal_of("NEXT") == "unsaved"
-    expect send("desk", "FIND β").ends_with("OK 1 match")
+    expect send("desk", "FIND β").ends_with("OK matches 1")
     expect projected() == ""
 
     set_disk_fault(:ok)

@@ -3,7 +3,7 @@ import ./desk { Desk }
 test "the play is listed whole, or a speech at a time" {
   var desk = Desk(["α // β | a // b", "γ | c"])
   expect desk.send("LIST")
-    == "CAPTION 1.1 α | a //\nCAPTION 1.2 β | b\nCAPTION 2.1 γ | c\nOK 2 speeches"
+    == "CAPTION 1.1 α | a //\nCAPTION 1.2 β | b\nCAPTION 2.1 γ | c\nOK speeches 2"
   expect desk.send(" list\t2 ") == "CAPTION 2.1 γ | c\nOK speech 2"
   expect desk.send("LIST {each(0, 3, Int.max_value())}") == "ERR missing"
   expect desk.send(

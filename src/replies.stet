@@ -41,7 +41,7 @@ pub fn matches(ranked: [Match], play: Play, place: Position?) -> Text {
     lines.add("MATCH {position} {score} {side} {both_languages_at(play, position)}\n")
   }
 
-  "{lines}OK {ranked.size.with_noun("match", "matches")}\n"
+  "{lines}OK matches {ranked.size}\n"
 }
 
 // ## Afterward
@@ -82,7 +82,7 @@ fn minutes_and_seconds(elapsed: Duration) -> Text {
 
 pub fn whole_play(play: Play) -> Text {
   lines = play.speeches.all().map(row => caption_lines(row.key(), row.value())).join("")
-  "{lines}OK {play.speeches.size().with_noun("speech", "speeches")}\n"
+  "{lines}OK speeches {play.speeches.size()}\n"
 }
 
 pub fn one_speech(number: Int, speech: Speech) -> Text {

@@ -34,7 +34,7 @@ test "a search shows each match's score, its side of the place, and both languag
     MATCH 4.1 100 here {refrain}
     MATCH 2.1 100 behind {refrain}
     MATCH 7.1 50 ahead Ζεύς, ὅστις ποτ᾽ ἐστίν, εἰπέ | Zeus, whoever he may be
-    OK 4 matches
+    OK matches 4
     """
 }
 
@@ -66,6 +66,6 @@ test "words are found across a pause or a speech's end, by their stem, or in tra
 
 test "a search needs a few words, and may find nothing" {
   var desk = agamemnon()
-  expect desk.send("FIND {"κοαξ ".repeat(20)}") == "OK 0 matches"
+  expect desk.send("FIND {"κοαξ ".repeat(20)}") == "OK matches 0"
   expect desk.send("FIND {each("", "?!", "κοαξ ".repeat(21))}") == "ERR words"
 }

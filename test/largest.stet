@@ -1,0 +1,88 @@
+// Runs the largest play that the limits allow through each command of the built server, and logs
+// how long each takes. Its words are one letter long, which gives the most words and captions.
+import exec
+import net
+import settings
+import server/listener
+
+const token = "a-token-for-this-script"
+
+// Sends a request, and returns the lines of its reply, whose last has to begin with `ending`.
+fn ask(edit desk: listener.Connection, request: Str, ending: Str) -> List<Text> {
+  desk.send("{request}\n")
+  var lines = List<Text>()
+  loop {
+    line = desk.read_line(1 << 20).utf8_lossy()
+    lines.push(line)
+    if line.starts_with(ending) { return lines }
+    if line.starts_with("OK") or line.starts_with("ERR") {
+      Log.line("{request.first_bytes(20)} got {line}")
+      panic("wrong reply")
+    }
+  }
+}
+
+fn timed(edit desk: listener.Connection, request: Str, ending: Str) -> List<Text> {
+  began = Clock.monotonic()
+  lines = ask(edit desk, request, ending)
+  Log.line("{request.first_bytes(12)}: {lines.size} lines in {Clock.monotonic() - began}")
+  lines
+}
+
+// Fills the play to exactly 5,000 speeches and 2,000,000 bytes.
+fn prepare(edit desk: listener.Connection) {
+  most_words = "a|{"a ".repeat(32_759)}"
+  most_pauses = "{"a//".repeat(10_000)}|{"a//".repeat(10_000)}"
+  _ = timed(edit desk, "ADD {most_words}", "OK speech 1")
+  for _ in 0..47 { _ = ask(edit desk, "ADD {most_pauses}", "OK speech") }
+  for _ in 0..4_951 { _ = ask(edit desk, "ADD a|a", "OK speech") }
+  _ = timed(edit desk, "INSERT 1 {"a ".repeat(17_337)}|a", "OK speech 1")
+  _ = ask(edit desk, "ADD a|a", "ERR play_full")
+  _ = ask(edit desk, "REPLACE 5000 a|ab", "ERR play_full")
+
+  _ = timed(edit desk, "REPLACE 2 {most_words}", "OK speech 2")
+  _ = timed(edit desk, "LIST", "OK speeches 5000")
+}
+
+fn perform(edit desk: listener.Connection) {
+  _ = ask(edit desk, "START", "OK performance 1")
+  _ = timed(edit desk, "GO 30.7", "OK performance 1")
+  _ = timed(edit desk, "NEXT", "OK performance 1")
+
+  // Every caption matches equally well.
+  matches = timed(edit desk, "FIND {"a ".repeat(20)}", "OK matches 8")
+  if not matches[0].starts_with("MATCH 30.9 100 ahead") { panic("the nearest ahead didn't win") }
+
+  for cue in 2..50_000 {
+    _ = ask(edit desk, "GO {100 + cue % 2 * 2}", "OK performance 1")
+  }
+
+  _ = ask(edit desk, "NEXT", "ERR cues_full")
+  _ = ask(edit desk, "END", "OK preparing")
+
+  report = timed(edit desk, "REPORT", "OK performance 1")
+  if report.count(line => line.starts_with("PATH")) != 50_000 { panic("the path isn't whole") }
+}
+
+fn main() {
+  program = Env.get("PROGRAM") else panic("PROGRAM isn't set")
+  port = settings.port("PORT") else panic("PORT isn't set")
+  command = exec.any_program(program, ["--listen", "127.0.0.1:{port}"])
+  options = exec.Start {
+    output: :pipe,
+    error: :inherit,
+    settings: [exec.EnvVar { name: "OPERATOR_TOKEN", value: token }],
+  }
+
+  :started(server) = exec.start(command, options) else panic("the server didn't start")
+  if Exec.stream(server, :output)?.next() is none { panic("the server didn't start") }
+
+  socket = net.connect("127.0.0.1", port)
+  var desk = listener.wrap_outgoing(socket.id(), 60s)
+  _ = ask(edit desk, "LOGIN {token}", "OK")
+  prepare(edit desk)
+  perform(edit desk)
+  _ = timed(edit desk, "REMOVE 1", "OK")
+
+  if exec.stop(server, :term, 20s) is not :exited(0) { panic("the server didn't stop cleanly") }
+}
