@@ -8,8 +8,12 @@ pub data Match { position: Position, score: Int }
 
 // `place` is the latest caption that was shown, if any was.
 pub fn rank(matches: [Match], place: Position?) -> List<Match> {
+  // Every offer is a real match, and none is offered twice.
   claim result.size == min(matches.size, 8)
   claim every offered in result { matches.has(offered) }
+  claim every offered in result {
+    result.count(m => m == offered) <= matches.count(m => m == offered)
+  }
 
   // No match is listed below one that it should beat, or is left out in favor of one.
   claim every j in 0..result.size {
