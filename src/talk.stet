@@ -95,8 +95,11 @@ fn carry_out(request: protocol.Request) -> Text {
   claim if request is :query(_) { saved_state.Database.change never called }
 
   match request {
-    :command(command) =>
-      database.change(rules.no_caller(), (state, tx) => commands.run(edit state, command, tx.now))
+    :command(command) => database.change(rules.no_caller(), (state, tx) => {
+      // The show has to go on, so it may use the store's reserve of memory and disk.
+      if state.stage.is_performing() { tx.allow_when_full() }
+      commands.run(edit state, command, tx.now)
+    })
     :query(query) => {
       // A query may read the whole play, which mustn't delay another connection's cue.
       snapshot = database.state()
