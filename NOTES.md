@@ -12,3 +12,16 @@
 5. Leaving out accents never changes what a search finds.
 6. The report tells what the audience really saw, and for how long.
 7. A crash loses no speech or cue that was confirmed.
+
+## Other rules
+- A caption ends with a sentence or a clause if one is near, and otherwise a passage's captions are about even. A caption never spans two speeches.
+- Words are never cut, so a translation with a word of over 60 characters is refused. A no-break space holds two words together, and a language without spaces needs some added. Characters are Unicode code points.
+- A pause at either end of a speech, or next to another, is ignored. There's no way to put `|` or `//` in the text itself.
+- Between pauses, the original is shared among the captions in proportion to their words. So in a long passage a search may land a caption or so away, and shorter speeches make it more exact.
+- A line with a control character other than a tab, or with a mark that changes the text's direction, is refused. A blank line gets no reply.
+- `NEXT` at the last caption is refused, and leaves it on the screen.
+- A cue that wouldn't change the screen isn't recorded, and the caption's time runs on.
+- A cue is saved before it's shown. If the disk fails, cues are refused and the screen stays as it is.
+- Each showing of a caption is judged by itself, on the machine's clock. It isn't judged while it's still on the screen, or if the clock was set back to before it appeared. Time while the server was down counts as time on the screen.
+- Reports are kept for good, with the positions and the text that the play had on the night.
+- Everyone with the token shares one stage, and a projector logs in with the same token.

@@ -1,3 +1,107 @@
 # Surtitles for Wandering Actors
 
-A TCP server that divides a translated play into captions, and cues them during a performance.
+A TCP server that divides a translated play into captions, and finds the place again when the actors skip, repeat or reorder their lines. Afterward it reports the path that they took, and the captions that went by too fast.
+
+## Running it
+
+    stet build
+    OPERATOR_TOKEN=choose-a-long-random-token tmp/main --listen 127.0.0.1:7000 --data data
+
+The data folder holds one play and the record of its performances. After a restart, a performance goes on from the same caption. Connect with any line client, such as `nc 127.0.0.1 7000`. Nothing is encrypted, so keep the server on the crew's own network.
+
+## A short evening
+
+The operator types the lines that begin with `>`.
+
+    > LOGIN choose-a-long-random-token
+    OK
+    > ADD κύριός εἰμι θροεῖν ὅδιον κράτος αἴσιον ἀνδρῶν ἐκτελέων | I have the power to tell of the omen, which sent strong men out on their road.
+    CAPTION 1.1 κύριός εἰμι θροεῖν ὅδιον κράτος | I have the power to tell of the omen,
+    CAPTION 1.2 αἴσιον ἀνδρῶν ἐκτελέων | which sent strong men out on their road.
+    OK speech 1
+    > ADD αἴλινον αἴλινον εἰπέ, // τὸ δ᾽ εὖ νικάτω. | Sing sorrow, sorrow, // but let the good prevail.
+    CAPTION 2.1 αἴλινον αἴλινον εἰπέ, | Sing sorrow, sorrow, //
+    CAPTION 2.2 τὸ δ᾽ εὖ νικάτω. | but let the good prevail.
+    OK speech 2
+    > ADD τόσον περ εὔφρων ἁ καλά | So kind is the lovely goddess.
+    CAPTION 3.1 τόσον περ εὔφρων ἁ καλά | So kind is the lovely goddess.
+    OK speech 3
+    > ADD αἴλινον αἴλινον εἰπέ, // τὸ δ᾽ εὖ νικάτω. | Sing sorrow, sorrow, // but let the good prevail.
+    CAPTION 4.1 αἴλινον αἴλινον εἰπέ, | Sing sorrow, sorrow, //
+    CAPTION 4.2 τὸ δ᾽ εὖ νικάτω. | but let the good prevail.
+    OK speech 4
+    > START
+    BLANK
+    COMING 1.1 κύριός εἰμι θροεῖν ὅδιον κράτος | I have the power to tell of the omen,
+    OK performance 1
+    > NEXT
+    SHOW 1.1 I have the power to tell of the omen,
+    COMING 1.2 αἴσιον ἀνδρῶν ἐκτελέων | which sent strong men out on their road.
+    OK performance 1
+    > FIND ευφρων α καλα
+    MATCH 3.1 100 ahead τόσον περ εὔφρων ἁ καλά | So kind is the lovely goddess.
+    OK matches 1
+    > GO 3.1
+    SHOW 3.1 So kind is the lovely goddess.
+    COMING 4.1 αἴλινον αἴλινον εἰπέ, | Sing sorrow, sorrow, //
+    OK performance 1
+    > FIND ευ νικατω
+    MATCH 4.2 100 ahead τὸ δ᾽ εὖ νικάτω. | but let the good prevail.
+    MATCH 2.2 100 behind τὸ δ᾽ εὖ νικάτω. | but let the good prevail.
+    OK matches 2
+    > GO 4.2
+    SHOW 4.2 but let the good prevail.
+    OK performance 1
+    > END
+    BLANK
+    OK preparing
+    > REPORT
+    BEGAN 2027-01-08T01:29:31.426Z
+    PATH 0:00 next 1.1-1.1
+    PATH 0:04 skip 3.1-3.1
+    PATH 0:05 skip 4.2-4.2
+    PATH 0:08 end
+    FAST 0:04 3.1 shown 1201ms needed 1800ms So kind is the lovely goddess.
+    OK performance 1
+
+## The protocol
+
+A request is one line of UTF-8, and its command may be in either case. A reply is any number of tagged lines, and then one that's `OK …` or `ERR word explanation`. A refused request changes nothing. After `ERR unsure`, or no reply at all, check with `STATUS` or `LIST` before you send it again. A position such as `12.3` is speech 12's third caption.
+
+| Command | What it does |
+|-|-|
+| `LOGIN token` | Has to be the first line, or the connection is closed. |
+| **In preparation** | |
+| `ADD original \| translation` | Adds a speech at the end. Mark each dramatic pause with `//`, in both languages. |
+| `INSERT n …`, `REPLACE n …` | The same, but as speech n. |
+| `REMOVE n` | Removes speech n. This and `INSERT` renumber the later speeches. |
+| `START` | Begins a performance, with a blank screen. |
+| **In a performance** | |
+| `NEXT`, `BACK` | Shows the next or the previous caption. |
+| `GO 12.3`, `GO 12` | Shows that caption, or that speech's first. |
+| `BLANK` | Clears the screen and keeps the place. `BACK` restores the caption. |
+| `END` | Clears the screen, and returns to preparation. |
+| **At any time** | |
+| `FIND words` | Lists the eight likeliest positions, each with a score out of 100. |
+| `STATUS` | Says what the audience sees (`SHOW` or `BLANK`), and what's `COMING`. |
+| `LIST`, `LIST n` | Lists the captions of the play, or of one speech. |
+| `REPORT`, `REPORT n` | Reports on the latest performance, or on number n. |
+| `WATCH` | Makes this connection a projector. From then on it only gets a `SHOW` or `BLANK` line, at once and at each change. |
+
+`FIND` looks in both languages, and ignores accents, breathings, case and punctuation. Words score most when they come in order with nothing between them, and a word that shares only its first four letters scores half. If the words span two captions, the later one scores best, since that's where the actors are.
+
+In a report, each `PATH` line is a run of consecutive captions, with the time since `START` and how it was reached: as the `next` caption, by a `skip` ahead, by going `back` to one not yet shown, or by a jump to `repeat` one. A `FAST` line is a caption that had under a second, or under 60 ms a character.
+
+A caption has up to 60 characters. The limits are 64 KiB in a line, 5,000 speeches and 2 MB in a play, 20 words in a search, and 50,000 cues in a performance.
+
+## What's proved
+
+- **Searching never changes the screen.** A `FIND` is always taken as a query, and answering a query never changes the database, where the screen is kept. Picking the command's word out of the line is only tested.
+- **Captions keep the translation.** Given its words between each two pauses, a speech's captions hold all of them in order, none runs past a pause, and none is empty or over 60 characters. Reading the words and pauses from the operator's line, and joining a caption's words for the screen, are only tested.
+- **Between equally good matches, the nearest one ahead wins.** Better matches come first, and none is left out in favor of a worse one. Finding and scoring them is only tested.
+- **A caption is too fast exactly when** it was shown for less than the time above. Pairing each caption with the moment it left the screen is only tested.
+- A connection's commands are read only after the library has accepted its token.
+
+Two rules are checked on every change, which isn't saved if it breaks one: the play doesn't change during a performance, and a recorded cue is never changed or removed.
+
+The rest is only tested. That includes ignoring accents, scores (against trying every pairing of words), the report (against a watcher with a stopwatch), where captions break, projectors, several operators at once, and that confirmed changes survive a crash or a power failure.
