@@ -4,6 +4,9 @@ import unicode
 // In characters, with a space between words.
 pub const max_width = 60
 
+// A caption that's narrower than this tends to flash by, so a break avoids leaving one.
+const scrap_width = 16
+
 pub spec fn width_of(words: [Text]) -> Int { words.sum(word => word.char_count() + 1) - 1 }
 
 // Divides words into runs, each of which is one caption's.
@@ -16,7 +19,7 @@ pub fn into_runs(words: [Text]) -> List<List<Text>> {
   while start < words.size {
     invariant 0 <= start <= words.size and runs.flat_map(run => run) == words[..start]
 
-    run = words[start..start + first_run_size(words[start..], even_width(width_left))]
+    run = words[start..start + first_run_size(words[start..], width_left)]
     runs.push(run)
     start += run.size
     width_left -= spaced_width(run)
@@ -32,7 +35,7 @@ fn spaced_width(words: [Text]) -> Int { words.sum(word => word.char_count() + 1)
 // often leave the last with a single word.
 fn even_width(width_left: Int) -> Int { width_left / width_left.ceil_div(max_width + 1) - 1 }
 
-fn first_run_size(words: [Text], ideal_width: Int) -> Size {
+fn first_run_size(words: [Text], width_left: Int) -> Size {
   require words.size > 0 and words[0].char_count() <= max_width
   claim 1 <= result <= words.size and width_of(words[..result]) <= max_width
 
@@ -44,7 +47,7 @@ fn first_run_size(words: [Text], ideal_width: Int) -> Size {
     width += word.char_count() + 1
     if width > max_width { return best_size }
 
-    cost = (width - ideal_width).pow(2) + boundary_after(word).cost
+    cost = cost_of_break(word, width, width_left)
     if cost <= best_cost {
       best_size = at + 1
       best_cost = cost
@@ -54,12 +57,19 @@ fn first_run_size(words: [Text], ideal_width: Int) -> Size {
   words.size
 }
 
-// A cost is weighed against the square of the distance from the ideal width. So the end of a
-// sentence wins from some 20 characters away, but an opening "Oh!" isn't left on its own.
+// How badly it reads to end a caption of this width with this word. `width_left` includes it.
+fn cost_of_break(word: Str, width: Int, width_left: Int) -> Int {
+  leaves_scrap = min(width, width_left - width) < scrap_width
+  boundary: Boundary = if leaves_scrap { :word } else { boundary_after(word) }
+  (width - even_width(width_left)).pow(2) + boundary.cost
+}
+
+// A cost is weighed against the square of the distance from an even width, so punctuation wins
+// from some 30 characters away.
 table Boundary | cost: Int {
   sentence     | 0
   clause       | 200
-  word         | 500
+  word         | 1_000
 }
 
 fn boundary_after(word: Str) -> Boundary {

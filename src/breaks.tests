@@ -34,3 +34,19 @@ test "a short cry doesn't flash by in a caption of its own" {
   expect broken("Oh! he crosses the grey sea before the storms of the winter wind")[0]
     == "Oh! he crosses the grey sea before"
 }
+
+test "nor does a cry at the end" {
+  expect broken("he crosses the grey sea before the storms of a winter wind. Oh!")[1]
+    == "the storms of a winter wind. Oh!"
+}
+
+test "an extra caption is better than a break in the middle of a phrase" {
+  expect broken(
+    "Last of all shall I pass thither, and far most miserably of all, before the term of my sorry life is wholly spent."
+  )
+    == [
+      "Last of all shall I pass thither,",
+      "and far most miserably of all,",
+      "before the term of my sorry life is wholly spent.",
+    ]
+}
