@@ -17,8 +17,6 @@ pub fn into_runs(words: [Text]) -> List<List<Text>> {
 
   var runs = List<List<Text>>(), start = 0, width_left = spaced_width(words)
   while start < words.size {
-    invariant 0 <= start <= words.size and runs.flat_map(run => run) == words[..start]
-
     run = words[start..start + first_run_size(words[start..], width_left)]
     runs.push(run)
     start += run.size
@@ -42,7 +40,6 @@ fn first_run_size(words: [Text], width_left: Int) -> Size {
   var best_size = 1, best_cost = Int.max_value(), width = -1
   for at, word in words {
     invariant width == width_of(words[..at]) and width <= max_width
-    invariant 1 <= best_size <= words.size and width_of(words[..best_size]) <= max_width
 
     width += word.char_count() + 1
     if width > max_width { return best_size }

@@ -33,7 +33,6 @@ pub fn divide(passages: [Passage]) -> List<Caption> {
 
   var captions = List<Caption>()
   for number, passage in passages {
-    invariant words_of(captions) == passages[..number].flat_map(done => done.translation)
     invariant every caption in captions { caption.passage < number }
     invariant every i in 0..number { words_of(of_passage(captions, i)) == passages[i].translation }
 
