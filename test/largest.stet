@@ -1,26 +1,7 @@
 // Runs the largest play that the limits allow through each command of the built server, and logs
 // how long each takes. Its words are one letter long, which gives the most words and captions.
-import exec
-import net
-import settings
 import server/listener
-
-const token = "a-token-for-this-script"
-
-// Sends a request, and returns the lines of its reply, whose last has to begin with `ending`.
-fn ask(edit desk: listener.Connection, request: Str, ending: Str) -> List<Text> {
-  desk.send("{request}\n")
-  var lines = List<Text>()
-  loop {
-    line = desk.read_line(1 << 20).utf8_lossy()
-    lines.push(line)
-    if line.starts_with(ending) { return lines }
-    if line.starts_with("OK") or line.starts_with("ERR") {
-      Log.line("{request.first_bytes(20)} got {line}")
-      panic("wrong reply")
-    }
-  }
-}
+import ./client { ask }
 
 fn timed(edit desk: listener.Connection, request: Str, ending: Str) -> List<Text> {
   began = Clock.monotonic()
@@ -65,24 +46,9 @@ fn perform(edit desk: listener.Connection) {
 }
 
 fn main() {
-  program = Env.get("PROGRAM") else panic("PROGRAM isn't set")
-  port = settings.port("PORT") else panic("PORT isn't set")
-  command = exec.any_program(program, ["--listen", "127.0.0.1:{port}"])
-  options = exec.Start {
-    output: :pipe,
-    error: :inherit,
-    settings: [exec.EnvVar { name: "OPERATOR_TOKEN", value: token }],
-  }
-
-  :started(server) = exec.start(command, options) else panic("the server didn't start")
-  if Exec.stream(server, :output)?.next() is none { panic("the server didn't start") }
-
-  socket = net.connect("127.0.0.1", port)
-  var desk = listener.wrap_outgoing(socket.id(), 60s)
-  _ = ask(edit desk, "LOGIN {token}", "OK")
-  prepare(edit desk)
-  perform(edit desk)
-  _ = timed(edit desk, "REMOVE 1", "OK")
-
-  if exec.stop(server, :term, 20s) is not :exited(0) { panic("the server didn't stop cleanly") }
+  client.with_server(none, desk => {
+    prepare(edit desk)
+    perform(edit desk)
+    _ = timed(edit desk, "REMOVE 1", "OK")
+  })
 }

@@ -1,0 +1,57 @@
+// Fills the built server's store in the middle of a performance, which has to go on. A simulated
+// server has no memory limit, so src/main.tests can't show this.
+import server/listener
+import ./client { ask, send }
+
+// Its 240 bytes are the most that a cue can hold.
+const widest = "𐅵".repeat(60)
+
+// The reserve is about 1% of the server's memory, which here is some 2,400 of these cues.
+const cues_per_night = 500
+
+// Returns false if the request was refused for lack of room.
+fn is_saved(edit desk: listener.Connection, request: Str) -> Bool {
+  lines = send(edit desk, request)
+  ending = lines[lines.size - 1]
+  if not (ending.starts_with("OK") or ending.starts_with("ERR unsaved")) { panic("wrong reply") }
+  ending.starts_with("OK")
+}
+
+fn nearly_fill(edit desk: listener.Connection) {
+  _ = ask(edit desk, "ADD α // β | {widest} // {widest}", "OK speech 1")
+  filler = "{"a//".repeat(1_000)}|{"a//".repeat(1_000)}"
+  var speeches = 1
+  while is_saved(edit desk, "ADD {filler}") { speeches += 1 }
+  for removed in 0..5 { _ = ask(edit desk, "REMOVE {speeches - removed}", "OK") }
+}
+
+fn perform(edit desk: listener.Connection) {
+  for cue in 0..cues_per_night {
+    position = "1.{2 - cue % 2}"
+    lines = ask(edit desk, "GO {position}", "OK performance")
+    if lines[0] != "SHOW {position} {widest}" { panic("the wrong caption was shown") }
+  }
+
+  for request in ["NEXT", "BLANK", "BACK"] { _ = ask(edit desk, request, "OK performance") }
+  _ = ask(edit desk, "END", "OK preparing")
+}
+
+fn main() {
+  client.with_server("64M", desk => {
+    nearly_fill(edit desk)
+
+    // START may not use the reserve. So when it's refused, the store filled up the night before.
+    var nights = 0
+    while is_saved(edit desk, "START") {
+      perform(edit desk)
+      nights += 1
+      if nights == 100 { panic("the store never filled up") }
+    }
+
+    // The path has the first skip, each jump to 1.1, the blank, the return from it and the end.
+    report = ask(edit desk, "REPORT", "OK performance {nights}")
+    if report.count(line => line.starts_with("PATH")) != cues_per_night / 2 + 4 {
+      panic("the last night's record isn't whole")
+    }
+  })
+}
