@@ -100,12 +100,22 @@ fn carry_out(request: protocol.Request) -> Text {
       if state.stage.is_performing() { tx.allow_when_full() }
       commands.run(edit state, command, tx.now)
     })
-    :query(query) => {
-      // A query may read the whole play, which mustn't delay another connection's cue.
-      snapshot = database.state()
-      cores.compute(() => queries.run(snapshot, query)) else fail Rejection.busy
-    }
+    :query(query) => answer(query)
   }
+}
+
+// A query may read the whole play, which mustn't delay another connection's cue, or cost the
+// operator their own connection if there's no memory for the reply.
+fn answer(query: protocol.Query) -> Text {
+  reply = tasks.isolated(() => {
+    snapshot = database.state()
+    cores.compute(() => queries.run(snapshot, query))
+  }) catch tasks.StopReport(stop) {
+    if stop.reason is :panic { panic("a query panicked") }
+    none
+  }
+
+  reply else fail Rejection.busy
 }
 
 pub fn send_goodbye(socket: net.Conn, reason: listener.EndReason) {

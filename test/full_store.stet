@@ -33,6 +33,11 @@ fn perform(edit desk: listener.Connection) {
   }
 
   for request in ["NEXT", "BLANK", "BACK"] { _ = ask(edit desk, request, "OK performance") }
+
+  // Nearly every caption matches, and there's no room to keep them all.
+  matches = ask(edit desk, "FIND a", "OK matches 8")
+  if not matches[0].starts_with("MATCH 2.1 100 ahead") { panic("the nearest ahead didn't win") }
+
   _ = ask(edit desk, "END", "OK preparing")
 }
 
@@ -47,6 +52,9 @@ fn main() {
       nights += 1
       if nights == 100 { panic("the store never filled up") }
     }
+
+    // A reply that doesn't fit is refused, and the operator stays connected.
+    _ = ask(edit desk, "LIST", "ERR busy")
 
     // The path has the first skip, each jump to 1.1, the blank, the return from it and the end.
     report = ask(edit desk, "REPORT", "OK performance {nights}")
