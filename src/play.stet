@@ -37,6 +37,13 @@ pub Play is store.Tables
 
 pub fn Play.new() -> Play { Play {} }
 
+// State.rules proves that every change keeps this true.
+pub spec fn Play.has_no_gaps(self) -> Bool {
+  every number: Int {
+    (@speeches.row(number) is not none) == (1 <= number <= @speeches.size())
+  }
+}
+
 pub fn Play.speech(self, number: Int) -> Speech {
   @speeches.get(number) else fail Rejection.missing
 }
@@ -74,26 +81,92 @@ fn Play.caption_count(self, number: Int) -> Int {
 
 // The speech gets this number, which may be one past the last. Those from there on move down.
 pub fn Play.insert(edit self, number: Int, take speech: Speech) {
+  // Every other speech is kept, in order.
+  spec was = old @speeches
+  claim if fails { identical(self, old self) }
+  claim if succeeds and (old self).has_no_gaps() {
+    @has_no_gaps()
+      and @speeches.size() == was.size() + 1
+      and @speeches.row(number) == speech
+      and every n in 1..=was.size() {
+        @speeches.row(if n < number { n } else { n + 1 }) == was.row(n)
+      }
+  }
+
+  // Renumbering never panics at a missing speech, or at a number that's taken.
+  claim before Play.renumber(play, from, to) {
+    if (old self).has_no_gaps() { play.can_renumber(from, to) }
+  }
+
   count = @speeches.size()
   if not (1 <= number <= count + 1) { fail Rejection.missing }
   if count >= max_speeches { fail Rejection.play_full }
   @grow_by(speech.bytes())
 
-  for later in reverse number..count + 1 { @renumber(later, later + 1) }
+  for later in reverse number..count + 1 {
+    invariant if (old self).has_no_gaps() {
+      @speeches.size() == count and every n: Int {
+        @speeches.row(n)
+          == if n < later { was.row(n) } else if n == later { none } else { was.row(n - 1) }
+      }
+    }
+
+    @renumber(later, later + 1)
+  }
+
   @speeches.insert(number, speech)
 }
 
 pub fn Play.replace(edit self, number: Int, take speech: Speech) {
+  claim if fails { identical(self, old self) }
+  claim if succeeds {
+    @speeches.row(number) == speech and @speeches.differs_only_at(old @speeches, number)
+  }
+
+  claim if (old self).has_no_gaps() { @has_no_gaps() }
+
   @grow_by(speech.bytes() - @speech(number).bytes())
   @speeches.put(number, speech)
 }
 
 pub fn Play.remove(edit self, number: Int) {
+  // Every other speech is kept, in order.
+  spec was = old @speeches
+  claim if fails { identical(self, old self) }
+  claim if succeeds and (old self).has_no_gaps() {
+    @has_no_gaps() and @speeches.size() == was.size() - 1 and every n in 1..was.size() {
+      @speeches.row(n) == was.row(if n < number { n } else { n + 1 })
+    }
+  }
+
+  claim before Play.renumber(play, from, to) {
+    if (old self).has_no_gaps() { play.can_renumber(from, to) }
+  }
+
   count = @speeches.size()
   @grow_by(-@speech(number).bytes())
 
   @speeches.remove(number)
-  for later in number + 1..=count { @renumber(later, later - 1) }
+  for later in number + 1..count + 1 {
+    invariant if (old self).has_no_gaps() {
+      @speeches.size() == count - 1 and every n: Int {
+        @speeches.row(n)
+          == if n < number or n >= later {
+            was.row(n)
+          } else if n == later - 1 {
+            none
+          } else {
+            was.row(n + 1)
+          }
+      }
+    }
+
+    @renumber(later, later - 1)
+  }
+}
+
+spec fn Play.can_renumber(self, from: Int, to: Int) -> Bool {
+  @speeches.row(from) is not none and @speeches.row(to) is none
 }
 
 fn Play.renumber(edit self, from: Int, to: Int) {

@@ -8,6 +8,12 @@ pub data State { play: Play = Play(), stage: Stage = Stage() }
 
 pub State is store.Tables
 
+// What the claims on the play and the stage take for granted. It's true of a new server, and every
+// change keeps it true.
+pub spec fn State.is_valid(self) -> Bool { @play.has_no_gaps() }
+
+pub proof fn new_state_is_valid() { claim State {}.is_valid() }
+
 pub const database = saved_state.Database<State>.new()
 
 pub State is saved_state.Stored {
@@ -19,5 +25,9 @@ pub State is saved_state.Stored {
 
     cues_are_fixed = after.stage.cues.all_old_rows(before.stage.cues, _ => false)
     tx.guard_rule("a recorded cue is never changed or removed", cues_are_fixed)
+
+    if not tx.skips_proof {
+      proved require if before.is_valid() { after.is_valid() }
+    }
   }
 }
