@@ -28,6 +28,14 @@ pub fn Position.is_ahead_of(self, place: Position?) -> Bool {
   if place is some(current) { self > current } else { true }
 }
 
+pub spec fn is_earlier(a: Position, b: Position) -> Bool {
+  a.speech < b.speech or (a.speech == b.speech and a.caption < b.caption)
+}
+
+pub spec fn is_ahead(position: Position, place: Position?) -> Bool {
+  if place is some(current) { is_earlier(current, position) } else { true }
+}
+
 pub type Play {
   pub readonly speeches: store.Table<Int, Speech> = store.Table(max_rows: max_speeches),
   bytes: Int = 0,
@@ -50,19 +58,58 @@ pub fn Play.speech(self, number: Int) -> Speech {
 
 // ## Moving through the play
 
+pub spec fn Play.caption_at(self, position: Position) -> Caption? {
+  speech = @speeches.row(position.speech) else return none
+  if 1 <= position.caption <= speech.captions.size {
+    speech.captions[position.caption - 1]
+  } else {
+    none
+  }
+}
+
+pub spec fn Play.has(self, position: Position) -> Bool { @caption_at(position) is not none }
+
+// Whether `position` is ahead of `place`, with no caption between them.
+pub spec fn Play.is_just_after(self, position: Position, place: Position?) -> Bool {
+  is_ahead(position, place) and every other: Position {
+    not (@has(other) and is_ahead(other, place) and is_earlier(other, position))
+  }
+}
+
 pub fn Play.text_at(self, position: Position) -> Text? {
+  claim if @caption_at(position) is some(caption) {
+    result is some(text) and text == caption.translation.join(" ")
+  } else {
+    result is none
+  }
+
   if not (1 <= position.caption <= @caption_count(position.speech)) { return none }
   @speeches.read(position.speech, speech => speech.captions[position.caption - 1].text())
 }
 
 // With no place, this is the play's first caption.
 pub fn Play.after(self, place: Position?) -> Position? {
+  spec is_in_play = @has_no_gaps() and if place is some(at) { @has(at) }
+  claim if is_in_play and result is some(next) { @has(next) and @is_just_after(next, place) }
+  claim if is_in_play and result is none {
+    every other: Position { not (@has(other) and is_ahead(other, place)) }
+  }
+
   current = place else return @start_of(1)
   if current.caption == @caption_count(current.speech) { return @start_of(current.speech + 1) }
   Position { ..current, caption: current.caption + 1 }
 }
 
 pub fn Play.before(self, current: Position) -> Position? {
+  spec is_in_play = @has_no_gaps() and @has(current)
+  claim if is_in_play and result is some(previous) {
+    @has(previous) and @is_just_after(current, previous)
+  }
+
+  claim if is_in_play and result is none {
+    every other: Position { not (@has(other) and is_earlier(other, current)) }
+  }
+
   if current.caption > 1 { return Position { ..current, caption: current.caption - 1 } }
   earlier = try @start_of(current.speech - 1)
   Position { ..earlier, caption: @caption_count(earlier.speech) }

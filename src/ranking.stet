@@ -1,5 +1,5 @@
 // Puts the places where some words were found in the order that the operator should try them.
-import ./play { Position }
+import ./play { Position, is_ahead, is_earlier }
 
 // As many as an operator can take in at a glance.
 const max_offered = 8
@@ -45,14 +45,6 @@ fn wins(a: Match, b: Match, place: Position?) -> Bool {
     (false, true) => false
     (false, false) => a.position > b.position
   }
-}
-
-spec fn is_earlier(a: Position, b: Position) -> Bool {
-  a.speech < b.speech or (a.speech == b.speech and a.caption < b.caption)
-}
-
-spec fn is_ahead(position: Position, place: Position?) -> Bool {
-  if place is some(current) { is_earlier(current, position) } else { true }
 }
 
 // Between equally good matches, the nearest one ahead wins. After those come the nearest behind.

@@ -1,7 +1,7 @@
 // What the audience sees, and the record of what they've seen. Only `Stage.cue` changes the screen
 // during a performance, so the record can't miss a change.
 import server/store
-import ./play { Play, Position }
+import ./play { Play, Position, is_ahead, is_earlier }
 import ./rejection { Rejection }
 
 // A long play takes about 2,000.
@@ -53,6 +53,16 @@ pub fn Stage.place(self) -> Position? {
   }
 }
 
+// The place is in the play, and the screen holds the words of the caption that's there.
+pub spec fn Stage.agrees_with(self, play: Play) -> Bool {
+  match @mode {
+    :preparing | :opening => true
+    :showing(surtitle) => play.caption_at(surtitle.position) is some(caption)
+      and surtitle.text == caption.translation.join(" ")
+    :blanked(position) => play.has(position)
+  }
+}
+
 pub fn Stage.check_preparing(self) {
   if @is_performing() { fail Rejection.performing }
 }
@@ -83,7 +93,26 @@ pub type Direction = next | back | go(Position) | blank
 
 pub fn Stage.follow(edit self, direction: Direction, play: Play, now: Moment) {
   // A cue that's refused leaves the screen as it was.
-  claim if fails { @mode == old @mode }
+  claim if fails { identical(self, old self) }
+
+  // Otherwise it lands where it should. It's only refused if there's nowhere to land, or no room
+  // in the record.
+  spec was = old self
+  spec is_ready = play.has_no_gaps() and was.agrees_with(play) and was.is_performing()
+  claim if is_ready and succeeds { @agrees_with(play) }
+  claim if is_ready and succeeds {
+    if direction is :blank {
+      @is_performing() and @screen() is none and @place() == was.place()
+    } else {
+      @screen() is some(shown)
+        and @place() == shown.position
+        and was.leads_to(shown.position, direction, play)
+    }
+  }
+
+  claim if is_ready and fails and was.cues.count_in(:under(was.performances.size())) < 50_000 {
+    direction is not :blank and every target: Position { not was.leads_to(target, direction, play) }
+  }
 
   @check_performing()
   match direction {
@@ -91,6 +120,16 @@ pub fn Stage.follow(edit self, direction: Direction, play: Play, now: Moment) {
     :back => @show(play, @one_back(play) else fail Rejection.at_start, now)
     :go(position) => @show(play, position, now)
     :blank => if @screen() is some(surtitle) { @cue(:blank, :blanked(surtitle.position), now) }
+  }
+}
+
+// Whether a cue in this direction should show the caption at `target`.
+spec fn Stage.leads_to(self, target: Position, direction: Direction, play: Play) -> Bool {
+  play.has(target) and match (direction, @mode) {
+    (:next, _) => play.is_just_after(target, @place())
+    (:back, :showing(surtitle)) => play.is_just_after(surtitle.position, target)
+    (:back, :blanked(position)) | (:go(position), _) => target == position
+    (:back, :preparing | :opening) | (:blank, _) => false
   }
 }
 

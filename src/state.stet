@@ -10,7 +10,7 @@ pub State is store.Tables
 
 // What the claims on the play and the stage take for granted. It's true of a new server, and every
 // change keeps it true.
-pub spec fn State.is_valid(self) -> Bool { @play.has_no_gaps() }
+pub spec fn State.is_valid(self) -> Bool { @play.has_no_gaps() and @stage.agrees_with(@play) }
 
 pub proof fn new_state_is_valid() { claim State {}.is_valid() }
 
