@@ -2,6 +2,7 @@
 // during a performance, so the record can't miss a change.
 import server/store
 import ./play { Play, Position, is_ahead, is_earlier }
+import ./record
 import ./rejection { Rejection }
 
 // A long play takes about 2,000.
@@ -55,12 +56,10 @@ pub fn Stage.place(self) -> Position? {
 
 // The place is in the play, and the screen holds the words of the caption that's there.
 pub spec fn Stage.agrees_with(self, play: Play) -> Bool {
-  match @mode {
-    :preparing | :opening => true
-    :showing(surtitle) => play.caption_at(surtitle.position) is some(caption)
-      and surtitle.text == caption.translation.join(" ")
-    :blanked(position) => play.has(position)
-  }
+  position = @place() else return @screen() is none
+  caption = play.caption_at(position) else return false
+  surtitle = @screen() else return true
+  surtitle.position == position and surtitle.text == caption.translation.join(" ")
 }
 
 pub fn Stage.check_preparing(self) {
@@ -156,6 +155,12 @@ fn Stage.show(edit self, play: Play, position: Position, now: Moment) {
 }
 
 fn Stage.cue(edit self, take action: Action, take mode: Mode, now: Moment) {
+  claim if record.has_cues_in_order(old self) { record.has_cues_in_order(self) }
+  claim every number: Int {
+    number == @performances.size()
+      or @cues.count_in(:under(number)) == (old @cues).count_in(:under(number))
+  }
+
   performance = @performances.size()
   count = @cues.count_under(performance)
   if count >= max_cues { fail Rejection.cues_full }

@@ -1,4 +1,6 @@
+import server/saved_state
 import ./desk { Desk }
+import ./state { State }
 
 fn started() -> Desk {
   var desk = Desk(["α // β | a // b", "γ | c"])
@@ -56,4 +58,27 @@ test "the play is edited only between performances, and cued only during one" {
 test "an empty play can't be performed" {
   var desk = Desk([])
   expect desk.send("START") == "ERR no_play"
+}
+
+// Makes a change that no command can, with 1.1 on the screen, and returns the rule that it broke.
+fn broken_rule<E>(change: fn(edit State) fails E) -> Text? {
+  var desk = started()
+  _ = desk.send("NEXT")
+  var after = copy desk.state, tx = saved_state.fake_tx("", desk.now)
+  change(edit after)
+  saved_state.run_rules(desk.state, after, edit tx)
+  tx.broken_rule.map(rule => "{rule}")
+}
+
+test "the store refuses an edit to the play during a performance" {
+  expect broken_rule(state => state.play.remove(2))
+    == "the play doesn't change during a performance"
+}
+
+test "the store lets a cue be added, but not changed or removed" {
+  cue = Cue { at: Moment.epoch(), action: :blank }
+  rule = "a recorded cue is never changed or removed"
+  expect broken_rule(state => state.stage.cues.put((1, 1), cue)) is none
+  expect broken_rule(state => state.stage.cues.put((1, 0), cue)) == rule
+  expect broken_rule(state => state.stage.cues.remove((1, 0))) == rule
 }
