@@ -7,6 +7,16 @@ import ./state { State }
 
 // Returns the reply.
 pub fn run(state: State, query: Query) -> Text {
+  // A report is made from the whole record of the performance that was asked for.
+  claim before replies.performance_report(number, performance, cues) {
+    query is :report(asked)
+      and number == (asked else state.stage.performances.size())
+      and state.stage.performances.row(number) == performance
+      and if state.is_valid() {
+        every i: Int { cues.get(i) == state.stage.cues.row((number, i)) }
+      }
+  }
+
   match query {
     :status => replies.status(state.stage, state.play)
     :find(heard) => {
@@ -16,7 +26,7 @@ pub fn run(state: State, query: Query) -> Text {
     :report(asked) => {
       number = asked else state.stage.performances.size()
       performance = state.stage.performances.get(number) else fail Rejection.missing
-      replies.performance_report(number, performance, state.stage.cues.all().under(number).values())
+      replies.performance_report(number, performance, state.stage.cues_of(number))
     }
     :list(none) => replies.whole_play(state.play)
     :list(some(number)) => replies.one_speech(number, state.play.speech(number))

@@ -10,9 +10,59 @@ pub type Arrival = next | skip | back | repeat
 pub type Stretch = run(arrival: Arrival, first: Position, last: Position) | blank
 pub data Leg { at: Moment, stretch: Stretch }
 
+spec fn position_of(cue: Cue) -> Position? {
+  if cue.action is :show(_, surtitle) { surtitle.position } else { none }
+}
+
+spec fn has_shown(cues: [Cue], position: Position) -> Bool {
+  cues.any(cue => position_of(cue) == position)
+}
+
+// Whether a cue went straight on from the caption on the screen to the play's next.
+spec fn goes_on(cues: [Cue], index: Int) -> Bool {
+  1 <= index < cues.size
+    and cues[index].action is :show(:next, _)
+    and cues[index - 1].action is not :blank
+}
+
+// Whether a leg tells of the cues from `start` up to `end`.
+spec fn tells_of(leg: Leg, cues: [Cue], start: Int, end: Int) -> Bool {
+  0 <= start < end <= cues.size and leg.at == cues[start].at and match cues[start].action {
+    :blank => leg.stretch is :blank and end == start + 1
+    :show(move, surtitle) => leg.stretch is :run(arrival, first, last)
+      and first == surtitle.position
+      and position_of(cues[end - 1]) == last
+      and match arrival {
+        :next => move is :next
+        :skip => move is :skip and not has_shown(cues[..start], first)
+        :back => move is :back and not has_shown(cues[..start], first)
+        :repeat => move is not :next and has_shown(cues[..start], first)
+      }
+  }
+}
+
+spec fn leg_starts(cues: [Cue], count: Int) -> [Int] {
+  range_list(0, count).filter(index => not goes_on(cues, index))
+}
+
+// Whether these are the legs of the first `count` cues. One starts at each cue that doesn't go on.
+spec fn is_path(legs: [Leg], cues: [Cue], count: Int) -> Bool {
+  starts = leg_starts(cues, count)
+  legs.size == starts.size and every i, leg in legs {
+    tells_of(leg, cues, starts[i], if i + 1 < starts.size { starts[i + 1] } else { count })
+  }
+}
+
 pub fn path(cues: [Cue]) -> List<Leg> {
+  claim is_path(result, cues, cues.size)
+
   var legs = List<Leg>(), shown = Set<Position>()
-  for cue in cues {
+  for index, cue in cues {
+    invariant every position: Position { shown.has(position) == has_shown(cues[..index], position) }
+
+    invariant (index == 0) == (legs.size == 0)
+    invariant is_path(legs, cues, index)
+
     match cue.action {
       :blank => legs.push(Leg { at: cue.at, stretch: :blank })
       :show(move, Surtitle { position, .. }) => {
@@ -47,10 +97,44 @@ const min_reading_ms = 1_000
 
 pub data Rushed { at: Moment, surtitle: Surtitle, shown_ms: Int, needed_ms: Int }
 
+// A caption leaves the screen at the next cue, or else when the performance ends.
+spec fn micros_shown(cues: [Cue], ended: Moment?, index: Int) -> Int? {
+  cue = cues.get(index) else return none
+  until = (if index + 1 < cues.size { some(cues[index + 1].at) } else { ended }) else return none
+  (until - cue.at).micros()
+}
+
+// The cues among the first `count` whose captions had under a second, or under 60 ms a character.
+spec fn too_fast(cues: [Cue], ended: Moment?, count: Int) -> [Int] {
+  range_list(0, count).filter(
+    index => cues.get(index)?.action is some(:show(_, seen))
+      and micros_shown(cues, ended, index) is some(micros)
+      and 0 <= micros < max(1_000_000, 60_000 * seen.text.char_count())
+  )
+}
+
+// Whether `found` has just those cues, in order, each with its own caption and times.
+spec fn lists_too_fast(found: [Rushed], cues: [Cue], ended: Moment?, count: Int) -> Bool {
+  indexes = too_fast(cues, ended, count)
+  found.size == indexes.size and every i, caption in found {
+    cues.get(indexes[i]) is some(cue)
+      and caption.at == cue.at
+      and cue.action is :show(_, seen)
+      and caption.surtitle == seen
+      and micros_shown(cues, ended, indexes[i]) is some(micros)
+      and caption.shown_ms == micros / 1_000
+      and caption.needed_ms == max(1_000, 60 * seen.text.char_count())
+  }
+}
+
 // `ended` is none while the performance runs, and then the caption on the screen isn't judged.
 pub fn rushed(cues: [Cue], ended: Moment?) -> List<Rushed> {
+  claim lists_too_fast(result, cues, ended, cues.size)
+
   var found = List<Rushed>()
   for index, cue in cues {
+    invariant lists_too_fast(found, cues, ended, index)
+
     until = (cues.get(index + 1)?.at else ended) else break
     if judge(cue, until) is some(caption) { found.push(caption) }
   }

@@ -88,6 +88,35 @@ pub fn Stage.end(edit self, now: Moment) {
 
 // ## Cues
 
+pub fn Stage.cues_of(self, performance: Int) -> List<Cue> {
+  // It has all of that performance's cues, in order, and no others.
+  claim if record.has_cues_in_order(self) {
+    every index: Int { result.get(index) == @cues.row((performance, index)) }
+  }
+
+  var found = List<Cue>()
+  for row in @cues.all().under(performance) {
+    invariant if record.has_cues_in_order(self) {
+      every index: Int {
+        _rest.rows_left().has((performance, index))
+          == (index >= found.size and @cues.row((performance, index)) is not none)
+      }
+    }
+
+    invariant if record.has_cues_in_order(self) {
+      every index, cue in found { @cues.row((performance, index)) == cue }
+    }
+
+    prove if record.has_cues_in_order(self) {
+      @cues.row((performance, found.size)) is not none and row.key() == (performance, found.size)
+    }
+
+    found.push(row.value())
+  }
+
+  found
+}
+
 pub type Direction = next | back | go(Position) | blank
 
 pub fn Stage.follow(edit self, direction: Direction, play: Play, now: Moment) {
