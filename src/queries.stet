@@ -7,6 +7,15 @@ import ./state { State }
 
 // Returns the reply.
 pub fn run(state: State, query: Query) -> Text {
+  // The reply to a search lists the whole play's best matches, as seen from the stage's place.
+  claim if succeeds and state.is_valid() and query is :find(heard) {
+    any replies.matches(offers, _, place) returned reply {
+      result == reply
+        and place == state.stage.place()
+        and search.are_best(offers, state.play, heard, place)
+    }
+  }
+
   // A report is made from the whole record of the performance that was asked for.
   claim before replies.performance_report(number, performance, cues) {
     query is :report(asked)

@@ -6,35 +6,30 @@ const max_offered = 8
 
 pub data Match { position: Position, score: Int }
 
-// `place` is the latest caption that was shown, if any was.
-pub fn rank(matches: [Match], place: Position?) -> List<Match> {
-  // Every offer is a real match, and none is offered twice.
-  claim result.size == min(matches.size, 8)
-  claim every offered in result { matches.has(offered) }
-  claim every offered in result {
-    result.count(m => m == offered) <= matches.count(m => m == offered)
-  }
+// The best of the matches that a search has found so far. A common word matches most of the play,
+// so the rest aren't kept, and a search works even when memory is short.
+pub type Shortlist {
+  pub readonly place: Position?,  // the latest caption that was shown, if any was
+  pub readonly offers: List<Match> = [],
+  pub readonly seen: ProofOnly<List<Match>> = proof_only([]),
+}
+  // Every offer is a real match.
+  claim @offers.size == min(@seen.size, 8)
+  claim every offer in @offers { @seen.has(offer) }
+  // No match is listed twice, or below one that it should beat, or is left out in favor of one.
+  claim is_in_order(@offers, @place)
+  claim every found in @seen { is_offered_or_beaten(found, @offers, @place) }
 
-  // No match is listed below one that it should beat, or is left out in favor of one.
-  claim every j in 0..result.size {
-    every i in 0..j { not should_beat(result[j], result[i], place) }
-  }
+pub fn Shortlist.new(place: Position?) -> Shortlist { Shortlist { place } }
 
-  claim every found in matches {
-    result.has(found) or every offered in result { not should_beat(found, offered, place) }
-  }
+pub fn Shortlist.add(edit self, found: Match) {
+  proved require not @seen.has(found)
+  claim @seen == old @seen + [found] and @place == old @place
 
-  // An operator who takes the first offer is never sent back, or on past a match that's as good.
-  claim every found in matches {
-    if found.score >= result[0].score and is_ahead(found.position, place) {
-      is_ahead(result[0].position, place) and not is_earlier(found.position, result[0].position)
-    }
-  }
-
-  var ranked = copy matches
-  ranked.sort_with((a, b) => wins(a, b, place))
-  ranked.truncate(max_offered)
-  ranked
+  at = @offers.find_where(offer => wins(found, offer, @place)) else @offers.size
+  @offers.insert(at, found)
+  @offers.truncate(max_offered)
+  @seen = proof_only(@seen + [found])
 }
 
 fn wins(a: Match, b: Match, place: Position?) -> Bool {
@@ -55,4 +50,15 @@ spec fn should_beat(a: Match, b: Match, place: Position?) -> Bool {
   } else {
     is_earlier(b.position, a.position)
   }
+}
+
+pub spec fn is_in_order(offers: [Match], place: Position?) -> Bool {
+  every j in 0..offers.size {
+    every i in 0..j { should_beat(offers[i], offers[j], place) }
+  }
+}
+
+pub spec fn is_offered_or_beaten(found: Match, offers: [Match], place: Position?) -> Bool {
+  offers.has(found)
+    or (offers.size == 8 and every offer in offers { should_beat(offer, found, place) })
 }

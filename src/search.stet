@@ -1,27 +1,144 @@
 // Finds where in the play some words that were just heard may be.
+import ./captions { Caption }
 import ./matching { Scanner }
-import ./play { Play, Position }
-import ./ranking { Match }
+import ./play { Play, Position, Speech, is_ahead, is_earlier }
+import ./ranking { Match, Shortlist }
 
 // The keys of a few words, as `matching.keys` gives them.
 pub type Heard = List<Text> where 1 <= it.size <= 20
 
-// A common word matches most of the play. So that a search works when memory is short, all but the
-// best matches are dropped whenever there are this many.
-const max_kept = 1_000
-
 // The operator may type what they heard, or what it means, so both languages are searched.
+data Reader { original: Scanner, translation: Scanner, score: Int = 0 }
+
+fn Reader.new(heard: Heard) -> Reader {
+  Reader { original: Scanner(heard), translation: Scanner(heard) }
+}
+
+// Moves on to the play's next caption, and scores it.
+fn Reader.read(edit self, caption: Caption) {
+  @score =
+    max(@original.score_next(caption.original.join(" ")), @translation.score_next(caption.text()))
+}
+
 pub fn find(play: Play, heard: Heard, place: Position?) -> List<Match> {
-  var original = Scanner(heard), translation = Scanner(heard), matches = List<Match>()
-  for row in play.speeches.all() {
-    for index, caption in row.value().captions {
-      position = Position { speech: row.key(), caption: index + 1 }
-      score =
-        max(original.score_next(caption.original.join(" ")), translation.score_next(caption.text()))
-      if score > 0 { matches.push(Match { position, score }) }
-      if matches.size >= max_kept { matches = ranking.rank(matches, place) }
+  claim if play.has_no_gaps() { are_best(result, play, heard, place) }
+
+  // An operator who takes the first offer is never sent back, or on past a match that's as good.
+  claim every found: Match {
+    if play.has_no_gaps() and is_match(found, play, heard) and is_ahead(found.position, place) {
+      result.first() is some(first)
+        and if found.score >= first.score {
+          is_ahead(first.position, place) and not is_earlier(found.position, first.position)
+        }
     }
   }
 
-  ranking.rank(matches, place)
+  var reader = Reader(heard), shortlist = Shortlist(place)
+  spec var done = 0
+  for row in play.speeches.all() {
+    invariant shortlist.place == place and 0 <= done
+    invariant has_read(reader, shortlist.seen, play, heard, done + 1, 0)
+    invariant are_unread(_rest.rows_left(), shortlist.seen, play, done)
+
+    prove if play.has_no_gaps() { play.speeches.has(done + 1) and row.key() == done + 1 }
+    for index, caption in row.value().captions {
+      invariant shortlist.place == place
+      invariant has_read(reader, shortlist.seen, play, heard, done + 1, index)
+      invariant every found in shortlist.seen { is_through(found.position, row.key(), index) }
+
+      reader.read(caption)
+      position = Position { speech: row.key(), caption: index + 1 }
+      if reader.score > 0 { shortlist.add(Match { position, score: reader.score }) }
+    }
+
+    spec done += 1
+  }
+
+  shortlist.offers
+}
+
+// ## What a search has to find
+
+// Whether these are the best of the whole play's matches, in order.
+pub spec fn are_best(offers: [Match], play: Play, heard: Heard, place: Position?) -> Bool {
+  offers.size <= 8
+    and every offer in offers { is_match(offer, play, heard) }
+    and ranking.is_in_order(offers, place)
+    and every found: Match {
+      if is_match(found, play, heard) { ranking.is_offered_or_beaten(found, offers, place) }
+    }
+}
+
+// A caption matches if it gets a score when the play is read from its start.
+spec fn is_match(found: Match, play: Play, heard: Heard) -> Bool {
+  Position { speech, caption } = found.position
+  play.has(found.position)
+    and found.score > 0
+    and reader_after(play, heard, speech, caption)?.score == found.score
+}
+
+// The reader that has read all the earlier speeches, and `count` captions of this one.
+spec fn reader_after(play: Play, heard: Heard, speech: Int, count: Int) -> Reader? {
+  decreases (max(speech, 0), max(count, 0))
+
+  if count > 0 {
+    reader = reader_after(play, heard, speech, count - 1) else return none
+    caption = captions_of(play, speech).get(count - 1) else return none
+    return having_read(reader, caption)
+  }
+
+  if speech <= 1 { return new_reader(heard) }
+  reader_after(play, heard, speech - 1, captions_of(play, speech - 1).size)
+}
+
+spec fn captions_of(play: Play, number: Int) -> [Caption] {
+  if 1 <= number <= play.speeches.size() and play.speeches.row(number) is some(speech) {
+    speech.captions
+  } else {
+    []
+  }
+}
+
+// These two let a claim run the real reader, so it doesn't say whether the scores are right. A
+// recursive spec function can only follow code whose result is optional.
+fn new_reader(heard: Heard) -> Reader? { Reader(heard) }
+
+fn having_read(take reader: Reader, caption: Caption) -> Reader? {
+  reader.read(caption)
+  reader
+}
+
+// ## How far a search has got
+
+// Whether it has read the earlier speeches and `count` captions of this one, and seen their
+// matches.
+spec fn has_read(
+  reader: Reader,
+  seen: [Match],
+  play: Play,
+  heard: Heard,
+  speech: Int,
+  count: Int,
+) -> Bool {
+  if not play.has_no_gaps() { return true }
+  reader_after(play, heard, speech, count) == reader and every found: Match {
+    seen.has(found) == (is_match(found, play, heard) and is_through(found.position, speech, count))
+  }
+}
+
+spec fn is_through(position: Position, speech: Int, caption: Int) -> Bool {
+  position.speech < speech or (position.speech == speech and position.caption <= caption)
+}
+
+// Whether these are the speeches after the first `done`.
+spec fn are_unread(speeches: SpecMap<Int, Speech>, seen: [Match], play: Play, done: Int) -> Bool {
+  count = play.speeches.size()
+  every found in seen {
+    every n: Int {
+      if speeches.has(n) { found.position.speech < n }
+    }
+  }
+    and if play.has_no_gaps() {
+      done <= count and every n: Int { speeches.has(n) == (done < n <= count) }
+    }
 }

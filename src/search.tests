@@ -69,3 +69,51 @@ test "a search needs a few words, and may find nothing" {
   expect desk.send("FIND {"κοαξ ".repeat(20)}") == "OK matches 0"
   expect desk.send("FIND {each("", "?!", "κοαξ ".repeat(21))}") == "ERR words"
 }
+
+table Word | accented: Str | bare: Str {
+  alas     | "ἰώ"          | "ιω"
+  woe      | "Οἴμοι,"      | "οιμοι"
+  hades    | "Ἅιδῃ·"       | "αιδη"
+}
+
+data Line { original: Word, translation: Word, starts_speech: Bool }
+
+// Adds a caption for each line, and returns their positions.
+fn add_lines(edit desk: Desk, lines: [Line], spelling: fn(Word) -> Text) -> List<Text> {
+  var speeches = List<List<Line>>(), positions = List<Text>()
+  for line in lines {
+    if line.starts_speech or speeches.is_empty() { speeches.push([]) }
+    speeches[speeches.size - 1].push(line)
+    positions.push("{speeches.size}.{speeches[speeches.size - 1].size}")
+  }
+
+  for speech in speeches {
+    original = speech.map(line => spelling(line.original)).join("//")
+    translation = speech.map(line => spelling(line.translation)).join("//")
+    expect desk.send("ADD {original}|{translation}").starts_with("CAPTION")
+  }
+
+  positions
+}
+
+type Lines = List<Line> where 1 <= it.size <= 30
+
+test "from every place, a word's repeats are offered as in a plain list, however it's accented" (
+  lines: Lines,
+  heard: Word,
+  has_accents: Bool,
+) {
+  var desk = Desk([])
+  positions =
+    add_lines(edit desk, lines, word => if has_accents { word.accented } else { word.bare })
+  repeats = List
+    .filled_by(lines.size, i => i)
+    .filter(i => lines[i].original == heard or lines[i].translation == heard)
+  _ = desk.send("START")
+  for shown in 0..=lines.size {
+    order = repeats.filter(i => i >= shown) + repeats.filter(i => i < shown).reversed()
+    expected = order.first_items(8).map(i => positions[i]).join(" ")
+    for typed in [heard.accented, heard.bare] { expect offered(edit desk, typed) == expected }
+    _ = desk.send("NEXT")
+  }
+}
