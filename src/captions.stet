@@ -1,6 +1,7 @@
 // Divides a speech into captions.
 import ./breaks { width_of }
 import ./script { Passage }
+import ./wording { are_words, decoded, words_in }
 
 pub data Caption {
   passage: Size,            // how many of the speech's pauses come before it
@@ -10,11 +11,19 @@ pub data Caption {
 
 pub fn Caption.text(self) -> Text { @translation.join(" ") }
 
+// The text that the stage is proved to put on the screen.
+pub spec fn Caption.shown(self) -> [u8] { @translation.join(" ") }
+
+// The words that the audience reads in these captions, one after another.
+pub spec fn words_read(captions: [Caption]) -> [List<Int>] {
+  captions.flat_map(caption => words_in(caption.shown()))
+}
+
 spec fn words_of(captions: [Caption]) -> [Text] {
   captions.flat_map(caption => caption.translation)
 }
 
-spec fn of_passage(captions: [Caption], number: Int) -> [Caption] {
+pub spec fn of_passage(captions: [Caption], number: Int) -> [Caption] {
   captions.filter(caption => caption.passage == number)
 }
 
@@ -68,4 +77,22 @@ fn divide_passage(number: Size, passage: Passage) -> List<Caption> {
   }
 
   captions
+}
+
+// Captions that hold real words read as those words, and are as wide as `divide` took them to be.
+pub proof fn read_as_written(captions: [Caption]) {
+  require are_words(words_of(captions)), every caption in captions { caption.translation.size > 0 }
+  claim words_read(captions) == decoded(words_of(captions))
+  claim every caption in captions {
+    words_in(caption.shown()).size > 0
+      and utf8_chars(caption.shown()).size == width_of(caption.translation)
+  }
+
+  if captions.last() is some(last) {
+    earlier = captions[..captions.size - 1]
+    prove words_of(captions) == words_of(earlier) + last.translation
+    prove words_read(captions) == words_read(earlier) + words_in(last.shown())
+    read_as_written(earlier)
+    wording.joined_words_read_back(last.translation)
+  }
 }

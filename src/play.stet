@@ -78,7 +78,7 @@ pub spec fn Play.is_just_after(self, position: Position, place: Position?) -> Bo
 
 pub fn Play.text_at(self, position: Position) -> Text? {
   claim if @caption_at(position) is some(caption) {
-    result is some(text) and text == caption.translation.join(" ")
+    result is some(text) and text == caption.shown()
   } else {
     result is none
   }

@@ -1,11 +1,12 @@
 // Parses a line into a request.
-import ./captions
+import ./captions { of_passage, words_read }
 import ./matching
 import ./play { Position, Speech }
 import ./rejection { Rejection }
 import ./script
 import ./search { Heard }
 import ./stage { Direction }
+import ./wording { are_words, passages_in, words_in }
 
 // A query only reads, and a command changes what's saved.
 pub type Request = query(Query) | command(Command)
@@ -93,5 +94,33 @@ fn parse_position(text: Str) -> Position {
 }
 
 fn parse_speech(text: Str) -> Speech {
-  Speech { captions: captions.divide(script.parse_speech(text)) }
+  // The audience reads just the words that were typed after the bar, in order. Each caption is of
+  // one passage, whose captions have just the words that were typed between its two pauses.
+  claim if succeeds {
+    text.bytes.parts('|') is [_, meant]
+      and words_read(result.captions) == passages_in(meant).flat_map(words => words)
+      and every caption in result.captions { caption.passage < passages_in(meant).size }
+      and every i, words in passages_in(meant) {
+        words_read(of_passage(result.captions, i)) == words
+      }
+  }
+
+  // On the screen, each caption has a word, and no more than 60 characters.
+  claim if succeeds {
+    every caption in result.captions {
+      words_in(caption.shown()).size > 0 and utf8_chars(caption.shown()).size <= 60
+    }
+  }
+
+  passages = script.parse_speech(text)
+  divided = captions.divide(passages)
+  proof captions.read_as_written(divided)
+  proof script.decodes_in_order(passages)
+  prove every i, passage in passages {
+    words_read(of_passage(divided, i)) == wording.decoded(passage.translation)
+  } by {
+    captions.read_as_written(of_passage(divided, i))
+  }
+
+  Speech { captions: divided }
 }

@@ -59,7 +59,7 @@ pub spec fn Stage.agrees_with(self, play: Play) -> Bool {
   position = @place() else return @screen() is none
   caption = play.caption_at(position) else return false
   surtitle = @screen() else return true
-  surtitle.position == position and surtitle.text == caption.translation.join(" ")
+  surtitle.position == position and surtitle.text == caption.shown()
 }
 
 pub fn Stage.check_preparing(self) {
