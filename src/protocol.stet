@@ -26,6 +26,18 @@ pub fn parse_login(line: [u8]) -> Str? {
 pub fn is_watch(line: [u8]) -> Bool { line.trim().equals_no_case_ascii("WATCH") }
 
 pub fn parse(line: [u8]) -> Request {
+  // A line that begins with FIND, in either case, is a search or is refused.
+  claim if succeeds and leading_word(line).upper_ascii() == "FIND" { result is :query(:find(_)) }
+
+  // A speech is read from all of the line after the command, and after its number if it has one.
+  claim if succeeds and result is :command(:prepare(change)) {
+    match change {
+      :add(speech) => is_captioned(speech, after_word(line))
+      :insert(_, speech) | :replace(_, speech) => is_captioned(speech, after_word(after_word(line)))
+      :remove(_) => true
+    }
+  }
+
   text = line.utf8() else fail Rejection.text
 
   // A control character could forge a line of a reply, or garble the screen.
@@ -76,10 +88,21 @@ table without_arguments(verb: Str) -> Request? {
 
 // Returns the first word and the rest, without the spaces around them.
 fn first_word(text: Str) -> (Str, Str) {
+  claim result.0 == leading_word(text) and result.1 == after_word(text)
+
   trimmed = text.trim()
   word = trimmed.words().first() else ""
   (word, trimmed.trim_prefix(word).trim())
 }
+
+spec fn leading_word(line: [u8]) -> [u8] {
+  claim result.size <= line.trim().size
+
+  trimmed = line.trim()
+  trimmed[..trimmed.find_where(byte => byte is ' ' | '\t' | '\n' | '\r' | 12) else trimmed.size]
+}
+
+spec fn after_word(line: [u8]) -> [u8] { line.trim()[leading_word(line).size..].trim() }
 
 fn parse_number(text: Str) -> Int { text.parse_digits(10) else fail Rejection.args }
 
@@ -93,24 +116,27 @@ fn parse_position(text: Str) -> Position {
   Position { speech: parse_number(speech), caption: parse_number(caption else "1") }
 }
 
-fn parse_speech(text: Str) -> Speech {
-  // The audience reads just the words that were typed after the bar, in order. Each caption is of
-  // one passage, whose captions have just the words that were typed between its two pauses.
-  claim if succeeds {
-    text.bytes.parts('|') is [_, meant]
-      and words_read(result.captions) == passages_in(meant).flat_map(words => words)
-      and every caption in result.captions { caption.passage < passages_in(meant).size }
-      and every i, words in passages_in(meant) {
-        words_read(of_passage(result.captions, i)) == words
-      }
+// Whether a speech's captions are right for the text that the operator typed.
+spec fn is_captioned(speech: Speech, typed: [u8]) -> Bool {
+  [_, translation] = typed.parts('|') else return false
+  passages = passages_in(translation)
+
+  // The audience reads just the translation's words, in order.
+  has_words = words_read(speech.captions) == passages.flat_map(words => words)
+
+  // Each caption belongs to one passage, whose captions have just the words between its pauses.
+  stops_at_pauses = every caption in speech.captions { caption.passage < passages.size }
+    and every i, words in passages { words_read(of_passage(speech.captions, i)) == words }
+
+  fits_screen = every caption in speech.captions {
+    words_in(caption.shown()).size > 0 and utf8_chars(caption.shown()).size <= 60
   }
 
-  // On the screen, each caption has a word, and no more than 60 characters.
-  claim if succeeds {
-    every caption in result.captions {
-      words_in(caption.shown()).size > 0 and utf8_chars(caption.shown()).size <= 60
-    }
-  }
+  has_words and stops_at_pauses and fits_screen
+}
+
+fn parse_speech(text: Str) -> Speech {
+  claim if succeeds { is_captioned(result, text) }
 
   passages = script.parse_speech(text)
   divided = captions.divide(passages)

@@ -23,6 +23,12 @@ pub fn status(stage: Stage, play: Play) -> Text {
 }
 
 pub fn screen_line(screen: Surtitle?) -> Text {
+  claim if screen is some(shown) {
+    result.starts_with("SHOW ") and result.ends_with(" {shown.text}\n")
+  } else {
+    result == "BLANK\n"
+  }
+
   surtitle = screen else return "BLANK\n"
   "SHOW {surtitle.position} {surtitle.text}\n"
 }

@@ -13,7 +13,7 @@ import ./protocol
 import ./queries
 import ./rejection { Rejection }
 import ./replies
-import ./state { database }
+import ./state { State, database }
 
 // A speech is one line, and the longest choral odes take about 25 KB with their translation.
 const max_line_size = 64 << 10
@@ -61,6 +61,12 @@ fn converse(edit connection: listener.Connection) {
 // Sends what the audience should see, and again whenever that changes. A projector that falls
 // behind skips to the present, and whatever is typed at it is ignored.
 fn project(edit connection: listener.Connection) {
+  // A projector is sent nothing but the screen that it has just read from the database.
+  claim before listener.Connection.send(_, sent) {
+    last saved_state.Database<State>.state returned state
+      and sent == replies.screen_line(state.stage.screen())
+  }
+
   var last_sent = ""
   loop {
     screen = database.state().stage.screen()
