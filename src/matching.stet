@@ -7,8 +7,24 @@ import unicode
 // breathings or iota subscripts. `text_search.fold` wouldn't do, as it leaves polytonic Greek
 // alone.
 pub fn keys(text: Str) -> List<Text> {
+  claim result == keys_of(without_marks(unicode.nfkd(text).chars.remaining()))
+
+  decomposed = unicode.nfkd(text)
   var found = List<Text>(), key = ""
-  for c in unicode.nfkd(text).chars {
+  spec var done: List<Char> = []
+  for c in decomposed.chars {
+    invariant done + _rest.chars.remaining() == decomposed.chars.remaining()
+    invariant found == progress(without_marks(done)).found
+      and key == progress(without_marks(done)).key
+
+    prove without_marks(done + [c])
+      == if unicode.category(c) is :nonspacing_mark {
+        without_marks(done)
+      } else {
+        without_marks(done) + [c]
+      }
+
+    spec done = done + [c]
     match role_of(c) {
       :letter => key.push_char(unicode.fold_char(c))
       :ignored => {}
@@ -26,12 +42,40 @@ type Role = letter | ignored | separator
 const letter_apostrophe: Char = '\u{2bc}'
 
 fn role_of(c: Char) -> Role {
+  if unicode.category(c) is :nonspacing_mark { return :ignored }
   if c == letter_apostrophe { return :separator }
   if unicode.is_letter(c) or unicode.is_digit(c) { return :letter }
-  if unicode.category(c) is :nonspacing_mark or unicode.is_default_ignorable(c) {
-    :ignored
-  } else {
-    :separator
+  if unicode.is_default_ignorable(c) { :ignored } else { :separator }
+}
+
+// Leaving out accents never changes a text's keys, which are all that a search compares.
+pub proof fn accents_are_ignored(a: Str, b: Str) {
+  claim if without_marks(unicode.nfkd(a).chars.remaining())
+      == without_marks(unicode.nfkd(b).chars.remaining()) {
+    keys(a) == keys(b)
+  }
+}
+
+// Once a text is decomposed, each accent, breathing or iota subscript is a mark of its own.
+spec fn without_marks(chars: [Char]) -> [Char] {
+  chars.filter(c => unicode.category(c) is not :nonspacing_mark)
+}
+
+spec data Progress { found: List<List<u8>>, key: List<u8> }
+
+spec fn Progress.finished(self) -> List<List<u8>> {
+  if @key.size == 0 { @found } else { @found + [@key] }
+}
+
+spec fn keys_of(chars: [Char]) -> List<List<u8>> { progress(chars).finished() }
+
+spec fn progress(chars: [Char]) -> Progress {
+  c = chars.last() else return Progress { found: [], key: [] }
+  before = progress(chars[..chars.size - 1])
+  match role_of(c) {
+    :letter => Progress { ..before, key: before.key + "{unicode.fold_char(c)}" }
+    :ignored => before
+    :separator => Progress { found: before.finished(), key: [] }
   }
 }
 
