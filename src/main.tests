@@ -182,6 +182,50 @@ test "whatever fails, a cue is shown and recorded or neither, and a confirmed on
   })
 }
 
+test "whatever fails, an edit renumbers every speech or none, and a confirmed one is kept" {
+  (edit_line, edited) = each(
+    ("INSERT 1 ω | z", "CAPTION 1.1 ω | z\nCAPTION 2.1 α | a\nCAPTION 3.1 β | b\nOK speeches 3"),
+    ("REMOVE 1", "CAPTION 1.1 β | b\nOK speeches 1"),
+  )
+  with_server(() => {
+    for speech in ["α | a", "β | b"] { _ = send("desk", "ADD {speech}") }
+    unedited = send("desk", "LIST")
+    reply = simulate(() => send("desk", edit_line))
+
+    log_in("later")
+    listed = send("later", "LIST")
+    expect listed == edited or listed == unedited
+    if reply.contains("OK") { expect listed == edited }
+    if reply.starts_with("ERR unsaved") { expect listed == unedited }
+  })
+}
+
+test "a projector doesn't show a cue that's still on its way to the disk" {
+  with_server(() => {
+    start_performance()
+    log_in("projector")
+    expect send("projector", "WATCH") == "BLANK"
+
+    set_disk_fault(:slow(3s))
+    (reply, meanwhile) = tasks.all(() => send("desk", "NEXT"), projected)
+    expect meanwhile == ""
+    expect first_line(reply) == "SHOW 1.1 a"
+    expect projected() == "SHOW 1.1 a\n"
+  })
+}
+
+test "whatever fails, a caption that reached the projector is in the report" {
+  with_server(() => {
+    start_performance()
+    log_in("projector")
+    expect send("projector", "WATCH") == "BLANK"
+    (_, seen) = simulate(() => tasks.all(() => send("desk", "NEXT"), projected))
+
+    log_in("later")
+    if seen.starts_with("SHOW") { expect send("later", "REPORT").contains("next 1.1-1.1") }
+  })
+}
+
 test "a cue that can't be saved isn't shown, and can be sent again" {
   with_server(() => {
     start_performance()
