@@ -90,8 +90,6 @@ pub proof fn read_as_written(captions: [Caption]) {
 
   if captions.last() is some(last) {
     earlier = captions[..captions.size - 1]
-    prove words_of(captions) == words_of(earlier) + last.translation
-    prove words_read(captions) == words_read(earlier) + words_in(last.shown())
     read_as_written(earlier)
     wording.joined_words_read_back(last.translation)
   }

@@ -56,7 +56,6 @@ fn words_between_pauses(text: Str) -> List<List<Text>> {
 
   parts = text.split_text(pause_mark).map(part => words(part))
   prove parts.map(part => decoded(part)) == text.bytes.text_parts("//").map(part => words_in(part))
-  proof drops_alike(parts)
   parts.filter(part => not part.is_empty())
 }
 
@@ -94,11 +93,6 @@ fn is_breaking_space(c: Char) -> Bool {
 
 spec fn codes_of(chars: [Char]) -> [Int] { chars.map(c => Int(u32(c))) }
 
-proof fn drops_alike(parts: [List<Text>]) {
-  claim parts.filter(part => not part.is_empty()).map(part => decoded(part))
-    == parts.map(part => decoded(part)).filter(part => part.size > 0)
-}
-
 proof fn splits_alike(chars: [Char]) {
   claim chars.split_where(c => is_breaking_space(c)).map(part => codes_of(part))
     == codes_of(chars).split_where(code => wording.is_gap(code))
@@ -111,9 +105,5 @@ pub proof fn decodes_in_order(passages: [Passage]) {
   if passages.last() is some(last) {
     earlier = passages[..passages.size - 1]
     decodes_in_order(earlier)
-    prove passages.flat_map(passage => passage.translation)
-      == earlier.flat_map(passage => passage.translation) + last.translation
-    prove passages.map(passage => decoded(passage.translation))
-      == earlier.map(passage => decoded(passage.translation)) + [decoded(last.translation)]
   }
 }

@@ -48,14 +48,10 @@ pub proof fn joined_words_read_back(words: [Text]) {
 
   earlier = words[..words.size - 1]
   last = words[words.size - 1]
-  utf8_chars_size(last)
   prove words_in(last) == [utf8_chars(last)]
   if earlier.size > 0 {
     joined_words_read_back(earlier)
-    utf8_join(earlier.join(" "), " ")
-    utf8_join(earlier.join(" ") + " ", last)
     utf8_chars_join(earlier.join(" "), " ")
-    utf8_chars_join(earlier.join(" ") + " ", last)
     prove utf8_chars(words.join(" ")) == utf8_chars(earlier.join(" ")) + [0x20] + utf8_chars(last)
     space_divides(utf8_chars(earlier.join(" ")), utf8_chars(last))
     prove words_in(words.join(" ")) == words_in(earlier.join(" ")) + words_in(last)
