@@ -3,6 +3,7 @@
 ## Open questions
 - **Is the caption on the screen "ahead"?** We say no. Between equally good matches, those after it come first, then the caption itself, and then those before it, nearest first. So a search during a chorus puts the chorus's next repeat first.
 - **How short is a caption, and how fast is too fast?** The spec gives no numbers. We take 60 characters, and a reading time of 60 ms a character, but at least a second.
+- **Should `START` work when the store is full?** We say no, since the screen would freeze in the middle of the show if the reserve ran out. No command removes old reports, so the cure is more memory or a shorter play.
 
 ## Rules that must always hold
 1. Searching never changes the caption that the audience sees.
@@ -12,6 +13,8 @@
 5. Leaving out accents never changes what a search finds.
 6. The report tells what the audience really saw, and for how long.
 7. A crash loses no speech or cue that was confirmed.
+8. The screen is blank or holds the play's caption at its position, and `NEXT` and `BACK` pass over no caption.
+9. The speeches are numbered from 1 with no gaps, and don't change during a performance.
 
 ## Other rules
 - A caption ends with a sentence or a clause if one is near, and otherwise a passage's captions are about even. A caption never spans two speeches.

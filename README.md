@@ -96,12 +96,26 @@ A caption has up to 60 characters. The limits are 64 KiB in a line, 5,000 speech
 
 ## What's proved
 
-- **Searching never changes the screen.** A `FIND` is always taken as a query, and answering a query never changes the database, where the screen is kept. Picking the command's word out of the line is only tested.
-- **Captions keep the translation.** Given its words between each two pauses, a speech's captions hold all of them in order, none runs past a pause, and none is empty or over 60 characters. Reading the words and pauses from the operator's line, and joining a caption's words for the screen, are only tested.
-- **Between equally good matches, the nearest one ahead wins.** Better matches come first, and none is left out in favor of a worse one. Finding and scoring them is only tested.
-- **A caption is too fast exactly when** it was shown for less than the time above. Pairing each caption with the moment it left the screen is only tested.
+- **Searching never changes the screen.** A line that begins with `FIND` is taken as a search or refused, and answering a search never changes the database, where the screen is kept.
+- **Captions keep the translation.** Read in turn, the texts of a speech's captions have just the words that the operator typed after the `|`, in order. None runs past a `//`, is empty or has over 60 characters. Sharing out the original, and saving the speech under the number that was typed, are only tested.
+- **Between equally good matches, the nearest one ahead wins.** `FIND` scores every caption of the play, and offers the best eight as seen from the stage's place. Better matches come first, none comes twice, and none is left out in favor of a worse one. The scores themselves are only tested.
+- **Accents don't change the words that a search compares.** Two texts that differ only in their combining marks, once decomposed, give the same words. That the scores depend on nothing but those words is only tested.
+- **Cues land where they should.** `NEXT` and `BACK` pass over no caption, `GO` shows the one that it names, `BLANK` keeps the place, and `BACK` then restores the caption. During a performance, the stage refuses a cue only if there's no such caption or it has had 50,000, and then nothing changes.
+- **The screen is blank, or holds the play's caption at its position.** A projector is sent nothing but that screen. That it's sent each change is only tested.
+- **The record tells what was on the screen.** Each change of the screen adds one cue, or the performance's end, with the time of that change. No other cue is added, none is changed or removed, and during a performance the screen always agrees with the last one.
+- **The report follows from the record.** It's given all of that performance's cues, in order. The path covers each cue once, and says rightly how each run was reached. A caption is too fast exactly when the next cue, or the end, came sooner than the time above, unless the clock was set back to before it appeared. Putting those two lists into the reply is only tested.
+- **The speeches stay numbered with no gaps,** so renumbering them never panics. An edit keeps every other speech, in order, and the play doesn't change during a performance.
 - A connection's commands are read only after the library has accepted its token.
 
-Two rules are checked on every change, which isn't saved if it breaks one: the play doesn't change during a performance, and a recorded cue is never changed or removed.
+The rules about the screen, the record and the numbering are proved for a new data folder and for every change to it, including any command that's added later. A folder isn't checked against them when it's opened. The proofs take the word of Stet's libraries, such as the store, and most say nothing of a request that panics or runs out of memory.
 
-The rest is only tested. That includes ignoring accents, scores (against trying every pairing of words), the report (against a watcher with a stopwatch), where captions break, projectors, several operators at once, and that confirmed changes survive a crash or a power failure.
+Two of the rules are also checked on every change, which isn't saved if it breaks one: the play doesn't change during a performance, and a recorded cue is never changed or removed.
+
+## What's only tested
+
+All the rest, which includes:
+- reading the other commands' names, numbers and positions, and the wording of replies
+- scores (against trying every pairing of words), and where captions break
+- several operators at once
+- that confirmed edits and cues survive a crash or a power failure, and that a projector shows only what was saved
+- on the built server, the largest play, and that cues and searches go on when the store's memory fills up during a performance. A full disk is only simulated, and there a cue is refused.
