@@ -1,7 +1,7 @@
 // These tests run the real main on a simulated network, disk and clock.
 import tasks
 import server/scenarios {
-  checkpoint, power_loss, send_sigterm, set_disk_fault, start, wait, write_bytes,
+  checkpoint, move_clock, power_loss, send_sigterm, set_disk_fault, start, wait, write_bytes,
 }
 
 with scenarios
@@ -164,6 +164,19 @@ test "after a power failure, the performance goes on from the same caption, and 
     expect report.lines().map(line => line.cut(' ').0).join(" ") == "BEGAN PATH PATH PATH FAST OK"
     expect report.contains("PATH 0:00 next 1.1-1.1\nPATH 0:00 skip 1.3-1.3\n")
     expect report.contains("FAST 0:00 1.1 shown")
+  })
+}
+
+test "captions that follow a small correction of the clock keep their time on the screen" {
+  with_server(() => {
+    start_performance()
+    move_clock(-30s)
+    for line in ["NEXT", "NEXT", "NEXT", "END"] {
+      _ = send("desk", line)
+      wait(5s)
+    }
+
+    expect not send("desk", "REPORT").contains("FAST")
   })
 }
 
