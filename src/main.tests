@@ -180,6 +180,37 @@ test "captions that follow a small correction of the clock keep their time on th
   })
 }
 
+type Correction = Int where 5 <= it <= 120  // in seconds, and longer than any showing
+type ClockMove = stays | back(Correction) | forward(Correction)
+data Showing { is_brief: Bool, clock: ClockMove }
+type Showings = List<Showing> where it.size <= 6
+
+// Nothing can be said of a caption while the clock jumps past it, so that one isn't listed.
+test "however the clock is corrected, the other captions are timed as by a stopwatch" (
+  showings: Showings,
+) {
+  with_server(() => {
+    start_performance()
+    var brief = List<Text>()
+    for i, showing in showings {
+      position = "1.{i % 3 + 1}"
+      _ = send("desk", "GO {position}")
+      match showing.clock {
+        :stays => if showing.is_brief { brief.push(position) }
+        :back(seconds) => move_clock(-seconds * 1s)
+        :forward(seconds) => move_clock(seconds * 1s)
+      }
+
+      wait(if showing.is_brief { 500ms } else { 2s })
+    }
+
+    _ = send("desk", "END")
+    report = send("desk", "REPORT")
+    too_fast = report.lines().filter(line => line.starts_with("FAST"))
+    expect too_fast.map(line => copy line.words().list()[2]) == brief
+  })
+}
+
 // This runs many times, with a crash, a power loss or a disk fault at each write in turn.
 test "whatever fails, a cue is shown and recorded or neither, and a confirmed one is kept" {
   with_server(() => {
