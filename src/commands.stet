@@ -2,11 +2,14 @@
 // request is refused.
 import ./play { Play, Speech }
 import ./protocol { Command, Edit }
+import ./record
 import ./replies
 import ./state { State }
 
 // Returns the reply.
 pub fn run(edit state: State, command: Command, now: Moment) -> Text {
+  claim record.is_timed((old state).stage, state.stage, now)
+
   match command {
     :prepare(change) => {
       state.stage.check_preparing()

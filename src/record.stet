@@ -1,6 +1,7 @@
-// What it means for the record of cues to be true. State.rules proves it of every change.
+// What it means for the record of cues to be true. State.rules proves it of every change, apart
+// from the times, which commands.run proves.
 import ./play { Play, is_ahead }
-import ./stage { Cue, Performance, Stage, Surtitle }
+import ./stage { Cue, Stage, Surtitle }
 
 spec fn cue_count(stage: Stage, performance: Int) -> Int {
   stage.cues.count_in(:under(performance))
@@ -49,17 +50,18 @@ pub spec fn agrees_with_screen(stage: Stage) -> Bool {
   stage.screen() == if last_cue(stage) is some(cue) { screen_after(cue) } else { none }
 }
 
-// Whether a change at the time `now` added to the record just what the audience saw happen.
-pub spec fn tells_of_change(before: Stage, after: Stage, now: Moment) -> Bool {
+// Whether a change added to the record just what the audience saw happen.
+pub spec fn tells_of_change(before: Stage, after: Stage) -> Bool {
   latest = after.performances.size()
   if before.is_performing() != after.is_performing() {
-    row = if before.performances.row(latest) is some(running) {
-      Performance { began: running.began, ended: now }
+    row = after.performances.row(latest) else return false
+    is_right = if before.performances.row(latest) is some(running) {
+      row.began == running.began and row.ended is not none
     } else {
-      Performance { began: now }
+      row.ended is none
     }
 
-    return after.performances.row(latest) == row
+    return is_right
       and after.performances.differs_only_at(before.performances, latest)
       and identical(after.cues, before.cues)
   }
@@ -72,8 +74,18 @@ pub spec fn tells_of_change(before: Stage, after: Stage, now: Moment) -> Bool {
       count <= Int.max_value()
         and after.cues.differs_only_at(before.cues, (latest, count))
         and after.cues.row((latest, count)) is some(cue)
-        and cue.at == now
         and screen_after(cue) == after.screen()
+    }
+}
+
+// Whether any cue, start or end that a change recorded has the time `now`.
+pub spec fn is_timed(before: Stage, after: Stage, now: Moment) -> Bool {
+  every key: (Int, Int) {
+    after.cues.row(key) == before.cues.row(key) or after.cues.row(key)?.at == now
+  }
+    and every number: Int {
+      after.performances.row(number) == before.performances.row(number)
+        or (after.performances.row(number) is some(row) and (row.ended else row.began) == now)
     }
 }
 

@@ -41,7 +41,7 @@ pub State is saved_state.Stored {
     if not tx.skips_proof {
       proved require if before.is_valid() { after.is_valid() }
       proved require if before.is_valid() {
-        record.tells_of_change(before.stage, after.stage, tx.now)
+        record.tells_of_change(before.stage, after.stage)
           and record.follows_place(before.stage, after.stage, after.play)
       }
     }

@@ -104,7 +104,9 @@ fn carry_out(request: protocol.Request) -> Text {
     :command(command) => database.change(rules.no_caller(), (state, tx) => {
       // The show has to go on, so it may use the store's reserve of memory and disk.
       if state.stage.is_performing() { tx.allow_when_full() }
-      commands.run(edit state, command, tx.now)
+
+      // `tx.now` stands still after the clock is set back, which would give captions no time.
+      commands.run(edit state, command, Moment.from_ms(Clock.now().ms()))
     })
     :query(query) => answer(query)
   }
