@@ -64,6 +64,19 @@ test "words are found across a pause or a speech's end, by their stem, or in tra
   expect offered(edit desk, "lovely GODDESS") == "5.1"
 }
 
+test "a word is found in capitals, or without a stroke or a breathing that's a character of its own" {
+  (written, typed) = each(
+    ("große", "GROSSE"),
+    ("ışık", "IŞIK"),
+    ("Łódź", "lodz"),
+    ("søster", "soster"),
+    ("Œdipe", "oedipe"),
+    ("\u{2bd}Ελένη", "ελενη"),
+  )
+  var desk = Desk(["α | {written}"])
+  expect desk.send("FIND {typed}").starts_with("MATCH 1.1 100 ")
+}
+
 test "a search needs a few words, and may find nothing" {
   var desk = agamemnon()
   expect desk.send("FIND {"κοαξ ".repeat(20)}") == "OK matches 0"
