@@ -25,6 +25,34 @@ test "every Greek and accented Latin letter has the key of its bare letter" {
   }
 }
 
+fn characters(first: Int, last: Int) -> List<Char> {
+  List.filled_by(last - first + 1, i => first + i).filter_map(code => Char.of(u32(code)))
+}
+
+// Accented letters are tested above. In capitals, an iota subscript becomes a letter of its own.
+test "every bare letter of every alphabet has the same key in either case" {
+  differing = characters(0, 0x1ffff).filter(c => {
+    letter = "{c}"
+    unicode.is_letter(c)
+      and unicode.nfd(letter) == letter
+      and (keys(unicode.upper(letter)) != keys(letter)
+        or keys(unicode.lower(letter)) != keys(letter))
+  })
+
+  expect differing == []
+}
+
+test "every Latin letter of Europe's languages, but for thorn, can be typed in ASCII" {
+  untypable = characters(0xc0, 0x17f).filter(c => not keys("{c}").all(key => key.is_ascii()))
+  expect untypable == ['Þ', 'þ']
+}
+
+test "no accent, breathing or apostrophe that stands beside a word is taken for a letter of it" {
+  blocks = characters(0x2b9, 0x2df) + characters(0x2e5, 0x2ff) + characters(0x1fbd, 0x1ffe)
+  signs = blocks.filter(c => unicode.upper("{c}") == unicode.lower("{c}")) + ['\u{374}', '\u{384}']
+  expect signs.filter(sign => keys("{sign}Ελένη{sign}") != ["ελενη"]) == []
+}
+
 fn scores(heard: Str, captions: [Str]) -> List<Int> {
   var scanner = Scanner(keys(heard))
   captions.map(caption => scanner.score_next(caption))
