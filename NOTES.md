@@ -21,6 +21,7 @@
 - Words are never cut, so a translation with a word of over 60 characters is refused. A no-break space holds two words together, and a language without spaces needs some added. Characters are Unicode code points.
 - A pause at either end of a speech, or next to another, is ignored. There's no way to put `|` or `//` in the text itself.
 - Between pauses, the original is shared among the captions in proportion to their words. So in a long passage a search may land a caption or so away, and shorter speeches make it more exact.
+- `FIND` also takes `ł`, `ø`, `œ`, `ß` and the like for `l`, `o`, `oe` and `ss`.
 - A line with a control character other than a tab, or with a mark that changes the text's direction, is refused. A blank line gets no reply.
 - `NEXT` at the last caption is refused, and leaves it on the screen.
 - A cue that wouldn't change the screen isn't recorded, and the caption's time runs on.

@@ -99,7 +99,7 @@ A caption has up to 60 characters. The limits are 64 KiB in a line, 5,000 speech
 - **Searching never changes the screen.** A line that begins with `FIND` is taken as a search or refused, and answering a search never changes the database, where the screen is kept.
 - **Captions keep the translation.** Read in turn, the texts of a speech's captions have just the words that the operator typed after the `|`, in order. None runs past a `//`, is empty or has over 60 characters. Sharing out the original, and saving the speech under the number that was typed, are only tested.
 - **Between equally good matches, the nearest one ahead wins.** `FIND` scores every caption of the play, and offers the best eight as seen from the stage's place. Better matches come first, none comes twice, and none is left out in favor of a worse one. The scores themselves are only tested.
-- **Accents don't change the words that a search compares.** Two texts that differ only in their combining marks, once decomposed, give the same words. That the scores depend on nothing but those words is only tested.
+- **Accents don't change the words that a search compares.** Two texts that differ only in their combining marks, once decomposed, give the same words. Strokes as in `ł`, accents that are characters of their own, and that the scores depend on nothing but those words are only tested.
 - **Cues land where they should.** `NEXT` and `BACK` pass over no caption, `GO` shows the one that it names, `BLANK` keeps the place, and `BACK` then restores the caption. During a performance, the stage refuses a cue only if there's no such caption or it has had 50,000, and then nothing changes.
 - **The screen is blank, or holds the play's caption at its position.** A projector is sent nothing but that screen. That it's sent each change is only tested.
 - **The record tells what was on the screen.** Each change of the screen adds one cue, or the performance's end. No other cue is added, none is changed or removed, and during a performance the screen always agrees with the last one. Each gets the time at which its command was run, but reading that time from the clock is only tested.

@@ -1,12 +1,15 @@
 // Scores how well the words that the operator heard match a stretch of the play.
+import text_search
 import unicode
 
 // ## Keys
 
 // Returns the words of a text in the form that's compared: without case, punctuation, accents,
-// breathings or iota subscripts. `text_search.fold` wouldn't do, as it leaves polytonic Greek
-// alone.
-pub fn keys(text: Str) -> List<Text> {
+// breathings or iota subscripts. `text_search.fold` spells such letters as ł, œ and ß plainly, but
+// wouldn't do by itself, as it leaves polytonic Greek alone.
+pub fn keys(text: Str) -> List<Text> { bare_words(text).map(word => text_search.fold(word)) }
+
+fn bare_words(text: Str) -> List<Text> {
   claim result == keys_of(without_marks(unicode.nfkd(text).chars.remaining()))
 
   decomposed = unicode.nfkd(text)
@@ -41,9 +44,13 @@ type Role = letter | ignored | separator
 // Some editions mark an elision with this, which Unicode calls a letter.
 const letter_apostrophe: Char = '\u{2bc}'
 
+// Some write a breathing or an accent as one of these, such as ʽ, and many count as letters too.
+fn is_spacing_modifier(c: Char) -> Bool { c is '\u{2b9}'..='\u{2ff}' }
+
 fn role_of(c: Char) -> Role {
   if unicode.category(c) is :nonspacing_mark { return :ignored }
   if c == letter_apostrophe { return :separator }
+  if is_spacing_modifier(c) { return :ignored }
   if unicode.is_letter(c) or unicode.is_digit(c) { return :letter }
   if unicode.is_default_ignorable(c) { :ignored } else { :separator }
 }
