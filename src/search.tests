@@ -77,6 +77,18 @@ test "a word is found in capitals, or without a stroke or a breathing that's a c
   expect desk.send("FIND {typed}").starts_with("MATCH 1.1 100 ")
 }
 
+test "a word is found without the punctuation that's inside it" {
+  (written, typed) = each(
+    ("I don't know", "i dont know"),
+    ("Go—don’t stay", "go dont stay"),
+    ("ἀν[δρ]ῶν", "ανδρων"),
+    ("ὅ,τι", "οτι"),
+    ("to-morrow", "tomorrow"),
+  )
+  var desk = Desk(["{written} | {written}"])
+  expect desk.send("FIND {typed}").starts_with("MATCH 1.1 100 ")
+}
+
 test "a search needs a few words, and may find nothing" {
   var desk = agamemnon()
   expect desk.send("FIND {"κοαξ ".repeat(20)}") == "OK matches 0"
