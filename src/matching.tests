@@ -108,3 +108,30 @@ test "the scanner agrees with trying every pairing" (heard: Heard, spoken: Spoke
     expect scanner.score_next(word.name) == 25 * slow_points(heard, spoken[..at + 1]) / heard.size
   }
 }
+
+// A word that's written in pieces, with the same punctuation between them.
+type Piece = o | i | oi
+type Pieces = List<Piece> where 1 <= it.size <= 3
+type Phrase = List<Pieces> where 1 <= it.size <= 4
+
+fn written(word: Pieces, between: Str) -> Text { word.map(piece => piece.name).join(between) }
+
+// Every way to write a phrase without punctuation, with each word's left out or made a space.
+fn plain_spellings(phrase: [Pieces]) -> List<Text> {
+  word = phrase.first() else return [""]
+  plain_spellings(phrase[1..])
+    .flat_map(rest => ["", " "].map(between => "{written(word, between)} {rest}"))
+}
+
+test "punctuation inside a word scores as nothing or as a space, whichever matches better" (
+  heard: Phrase,
+  spoken: Phrase,
+) {
+  mark = each("'", "’", "᾽", "-", ",", "[", "⟩")
+  caption = spoken.map(word => written(word, mark)).join(" ")
+  spellings = plain_spellings(spoken)
+  for typed in spellings { expect scores(typed, [caption]) == [100] }
+
+  other = heard.map(word => written(word, "")).join(" ")
+  expect scores(other, [caption])[0] == spellings.map(plain => scores(other, [plain])[0]).max()
+}
