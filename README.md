@@ -88,7 +88,7 @@ A request is one line of UTF-8, and its command may be in either case. A reply i
 | `REPORT`, `REPORT n` | Reports on the latest performance, or on number n. |
 | `WATCH` | Makes this connection a projector. From then on it only gets a `SHOW` or `BLANK` line, at once and at each change. |
 
-`FIND` looks in both languages, and ignores accents, breathings, case and punctuation. Words score most when they come in order with nothing between them, and a word that shares only its first four letters scores half. If the words span two captions, the later one scores best, since that's where the actors are.
+`FIND` looks in both languages, and ignores accents, breathings, case and punctuation. Punctuation inside a word of the play can be left out or typed as a space, so `tomorrow` and `to morrow` both find `to-morrow`. Words score most when they come in order with nothing between them, and a word that shares only its first four letters scores half. If the words span two captions, the later one scores best, since that's where the actors are.
 
 In a report, each `PATH` line is a run of consecutive captions, with the time since `START` and how it was reached: as the `next` caption, by a `skip` ahead, by going `back` to one not yet shown, or by a jump to `repeat` one. A `FAST` line is a caption that had under a second, or under 60 ms a character.
 

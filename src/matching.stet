@@ -134,20 +134,39 @@ pub fn Scanner.new(heard: [Text]) -> Scanner {
 // all the heard words come in a row, and 0 if the caption has none of them.
 pub fn Scanner.score_next(edit self, caption: Str) -> Int {
   var best = 0
-  for key in keys(caption) { best = max(best, @read_word(key)) }
+  for word in unicode.split_where(caption, c => c.is_space() or c is '—' | '–') {
+    best = max(best, @read_word(word))
+  }
 
   100 * best / (same_word_points * @heard.size)
 }
 
-// Returns the points of the best match that ends with this word.
-fn Scanner.read_word(edit self, key: Str) -> Int {
-  var best = 0, before_this_word = 0
-  for i, heard in @heard {
-    points = heard.points_for(key)
-    if points > 0 { best = max(best, before_this_word + points) }
+// Returns the points of the best match that ends in this word. The operator may leave out the
+// punctuation inside one, as in "dont" and "tomorrow", or type a space for it, so both are tried.
+fn Scanner.read_word(edit self, word: Str) -> Int {
+  pieces = keys(word)
+  if pieces.is_empty() { return 0 }
+  if pieces is [key] { return read_key(key, @heard, edit @carried) }
 
-    before_this_word = @carried[i + 1]
-    @carried[i + 1] = max(best, before_this_word - gap_points)
+  var carried_whole = copy @carried
+  var best = read_key(pieces.join(""), @heard, edit carried_whole)
+  for piece in pieces { best = max(best, read_key(piece, @heard, edit @carried)) }
+  for i, points in carried_whole { @carried[i] = max(@carried[i], points) }
+
+  best
+}
+
+// Moves `carried` past one key of the play, and returns the points of the best match that it ends.
+fn read_key(key: Str, heard: [HeardWord], edit carried: [Int]) -> Int {
+  require carried.size == heard.size + 1
+
+  var best = 0, before_this_key = 0
+  for i, word in heard {
+    points = word.points_for(key)
+    if points > 0 { best = max(best, before_this_key + points) }
+
+    before_this_key = carried[i + 1]
+    carried[i + 1] = max(best, before_this_key - gap_points)
   }
 
   best
