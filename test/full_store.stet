@@ -56,6 +56,9 @@ fn main() {
     // A reply that doesn't fit is refused, and the operator stays connected.
     _ = ask(edit desk, "LIST", "ERR busy")
 
+    // Nor is there room to renumber the play.
+    _ = ask(edit desk, "REMOVE 2", "ERR busy")
+
     // The path has the first skip, each jump to 1.1, the blank, the return from it and the end.
     report = ask(edit desk, "REPORT", "OK performance {nights}")
     if report.count(line => line.starts_with("PATH")) != cues_per_night / 2 + 4 {
