@@ -84,9 +84,15 @@ fn project(edit connection: listener.Connection) {
   }
 }
 
+// A request that runs out of memory is stopped by itself, and doesn't cost the operator their
+// connection.
 fn respond(line: [u8]) -> Text {
-  carry_out(protocol.parse(line)) catch e {
+  tasks.isolated(() => carry_out(protocol.parse(line))) catch e {
     match e {
+      tasks.StopReport(stop) => {
+        if stop.reason is :panic { panic("a request panicked") }
+        replies.refusal(if stop.had_side_effect { :unsure } else { :busy })
+      }
       Rejection(reason) => replies.refusal(reason)
       error.Error(failure) => {
         Log.line("can't save a change: {failure}")
@@ -112,18 +118,10 @@ fn carry_out(request: protocol.Request) -> Text {
   }
 }
 
-// A query may read the whole play, which mustn't delay another connection's cue, or cost the
-// operator their own connection if there's no memory for the reply.
+// A query may read the whole play, which mustn't delay another connection's cue.
 fn answer(query: protocol.Query) -> Text {
-  reply = tasks.isolated(() => {
-    snapshot = database.state()
-    cores.compute(() => queries.run(snapshot, query))
-  }) catch tasks.StopReport(stop) {
-    if stop.reason is :panic { panic("a query panicked") }
-    none
-  }
-
-  reply else fail Rejection.busy
+  snapshot = database.state()
+  cores.compute(() => queries.run(snapshot, query)) else fail Rejection.busy
 }
 
 pub fn send_goodbye(socket: net.Conn, reason: listener.EndReason) {
