@@ -127,6 +127,17 @@ test "a projector is told of each change to the screen, and of nothing else" {
   })
 }
 
+test "a projector goes on after it has sent more than a line can hold" {
+  with_server(() => {
+    start_performance()
+    log_in("projector")
+    expect send("projector", "WATCH") == "BLANK"
+    _ = send("projector", "x".repeat(70_000))
+    _ = send("desk", "NEXT")
+    expect projected() == "SHOW 1.1 a\n"
+  })
+}
+
 test "searching never changes what the audience sees, even while another desk cues" {
   with_server(() => {
     start_performance()
