@@ -138,6 +138,25 @@ test "a projector goes on after it has sent more than a line can hold" {
   })
 }
 
+data Noise { bytes: List<u8>, fills_a_line: Bool, ends_line: Bool }
+type Noises = List<Noise> where it.size <= 3
+
+test "whatever a projector sends, it's told of each cue and of nothing else" (noises: Noises) {
+  with_server(() => {
+    start_performance()
+    log_in("projector")
+    expect send("projector", "WATCH") == "BLANK"
+    for noise in noises {
+      padding = "x".repeat(if noise.fills_a_line { 64 << 10 } else { 0 })
+      sent = concat([noise.bytes, padding, if noise.ends_line { "\n" } else { "" }])
+      expect write_bytes("projector", sent, 1s).bytes() == ""
+
+      screen = first_line(send("desk", "NEXT"))
+      expect projected() == "{screen}\n"
+    }
+  })
+}
+
 test "searching never changes what the audience sees, even while another desk cues" {
   with_server(() => {
     start_performance()
