@@ -30,4 +30,5 @@
 - A request that runs out of memory gets `ERR busy`, or `ERR unsure` if the store had begun to save it. `INSERT` and `REMOVE` need room for a copy of all the later speeches, so shorten a play that fills the memory from its end.
 - Each showing of a caption is judged by itself, on the machine's clock. It isn't judged while it's still on the screen, or if the clock was set back to before it appeared. Time while the server was down counts as time on the screen.
 - Reports are kept for good, with the positions and the text that the play had on the night.
+- What a projector sends is ignored, and one that falls behind skips to the present screen.
 - Everyone with the token shares one stage, and a projector logs in with the same token.

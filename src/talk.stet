@@ -69,6 +69,7 @@ fn project(edit connection: listener.Connection) {
 
   var last_sent = ""
   loop {
+    connection.skip(connection.buffered_size())
     screen = database.state().stage.screen()
     line = replies.screen_line(screen)
     if line != last_sent { connection.send(line) }
@@ -80,7 +81,7 @@ fn project(edit connection: listener.Connection) {
     }
 
     connection.mark_idle()
-    _ = connection.read_line_or(max_line_size, news.key, () => news.is_due())
+    _ = connection.wait_for_input_or(news.key, forever, () => news.is_due())
   }
 }
 
