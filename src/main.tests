@@ -1,7 +1,7 @@
 // These tests run the real main on a simulated network, disk and clock.
 import tasks
 import server/scenarios {
-  checkpoint, move_clock, power_loss, send_sigterm, set_disk_fault, start, wait, write_bytes,
+  checkpoint, close, move_clock, power_loss, send_sigterm, set_disk_fault, start, wait, write_bytes,
 }
 
 with scenarios
@@ -271,6 +271,18 @@ test "whatever fails, an edit renumbers every speech or none, and a confirmed on
     expect listed == edited or listed == unedited
     if reply.contains("OK") { expect listed == edited }
     if reply.starts_with("ERR unsaved") { expect listed == unedited }
+  })
+}
+
+test "an operator who gives up on a slow cue and reconnects is told that it was made" {
+  with_server(() => {
+    start_performance()
+    set_disk_fault(:slow(3s))
+    expect write_bytes("desk", "NEXT\n", 1s).bytes() == ""
+    close("desk")
+
+    log_in("later")
+    expect first_line(send("later", "STATUS")) == "SHOW 1.1 a"
   })
 }
 
