@@ -286,6 +286,31 @@ test "an operator who gives up on a slow cue and reconnects is told that it was 
   })
 }
 
+test "whichever command had no reply, what a check then says is final" {
+  (is_performing, command) = each(
+    (false, "ADD ω | z"),
+    (false, "INSERT 1 ω | z"),
+    (false, "REPLACE 1 ω | z"),
+    (false, "REMOVE 1"),
+    (false, "START"),
+    (true, "NEXT"),
+    (true, "BLANK"),
+    (true, "END"),
+  )
+  check = each("STATUS", "LIST", "LIST 1", "REPORT")
+  with_server(() => {
+    start_performance()
+    _ = send("desk", if is_performing { "NEXT" } else { "END" })
+    log_in("other")
+
+    set_disk_fault(:slow(3s))
+    expect write_bytes("desk", "{command}\n", 1s).bytes() == ""
+    at_once = send("other", check)
+    wait(1m)
+    expect at_once == send("other", check)
+  })
+}
+
 test "a projector doesn't show a cue that's still on its way to the disk" {
   with_server(() => {
     start_performance()
