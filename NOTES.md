@@ -26,6 +26,7 @@
 - `NEXT` at the last caption is refused, and leaves it on the screen.
 - A cue that wouldn't change the screen isn't recorded, and the caption's time runs on.
 - A cue is saved before it's shown. If the disk fails, cues are refused and the screen stays as it is.
+- `STATUS`, `LIST` and `REPORT` wait while an earlier change is being saved. `FIND` doesn't.
 - When the store is full, `START` and edits that add to the play are refused. A running performance goes on from the store's reserve, which is about 1% of the server's memory: some 2,400 of the widest cues in 64 MB.
 - A request that runs out of memory gets `ERR busy`, or `ERR unsure` if the store had begun to save it. `INSERT` and `REMOVE` need room for a copy of all the later speeches, so shorten a play that fills the memory from its end.
 - Each showing of a caption is judged by itself, on the machine's clock. It isn't judged while it's still on the screen, or if the clock was set back to before it appeared. Time while the server was down counts as time on the screen.

@@ -66,7 +66,7 @@ The operator types the lines that begin with `>`.
 
 ## The protocol
 
-A request is one line of UTF-8, and its command may be in either case. A reply is any number of tagged lines, and then one that's `OK …` or `ERR word explanation`. A refused request changes nothing. After `ERR unsure`, or no reply at all, check with `STATUS` or `LIST` before you send it again. A position such as `12.3` is speech 12's third caption.
+A request is one line of UTF-8, and its command may be in either case. A reply is any number of tagged lines, and then one that's `OK …` or `ERR word explanation`. A refused request changes nothing. After `ERR unsure`, or no reply at all, check with `STATUS` or `LIST` before you send it again. They wait for any change that's still being saved. A position such as `12.3` is speech 12's third caption.
 
 | Command | What it does |
 |-|-|

@@ -307,7 +307,7 @@ test "whichever command had no reply, what a check then says is final" {
     expect write_bytes("desk", "{command}\n", 1s).bytes() == ""
     at_once = send("other", check)
     wait(1m)
-    expect at_once == send("other", check)
+    expect at_once != "" and at_once == send("other", check)
   })
 }
 
@@ -346,6 +346,7 @@ test "a cue that can't be saved isn't shown, and can be sent again" {
     set_disk_fault(:full)
     expect refusal_of("NEXT") == "unsaved"
     expect send("desk", "FIND β").ends_with("OK matches 1")
+    expect first_line(send("desk", "STATUS")) == "BLANK"
     expect projected() == ""
 
     set_disk_fault(:ok)

@@ -8,6 +8,7 @@ import server/config
 import server/listener
 import server/rules
 import server/saved_state
+import server/slots
 import ./commands
 import ./protocol
 import ./queries
@@ -108,15 +109,32 @@ fn carry_out(request: protocol.Request) -> Text {
   claim if request is :query(_) { saved_state.Database.change never called }
 
   match request {
-    :command(command) => database.change(rules.no_caller(), (state, tx) => {
-      // The show has to go on, so it may use the store's reserve of memory and disk.
-      if state.stage.is_performing() { tx.allow_when_full() }
+    :command(command) => in_turn(() => save(command))
+    :query(query) => {
+      // An operator who got no reply checks before sending again, and mustn't be told that a
+      // command wasn't carried out while it's still on its way to the disk.
+      if query is not :find(_) {
+        in_turn(() => {})
+      }
 
-      // `tx.now` stands still after the clock is set back, which would give captions no time.
-      commands.run(edit state, command, Moment.from_ms(Clock.now().ms()))
-    })
-    :query(query) => answer(query)
+      answer(query)
+    }
   }
+}
+
+// Runs `work` once the commands that came earlier have ended.
+fn in_turn<R, E>(work: fn() -> R fails E) -> R {
+  slots.run_when_free("commands", () => 1, forever, work) else fail Rejection.busy
+}
+
+fn save(command: protocol.Command) -> Text {
+  database.change(rules.no_caller(), (state, tx) => {
+    // The show has to go on, so it may use the store's reserve of memory and disk.
+    if state.stage.is_performing() { tx.allow_when_full() }
+
+    // `tx.now` stands still after the clock is set back, which would give captions no time.
+    commands.run(edit state, command, Moment.from_ms(Clock.now().ms()))
+  })
 }
 
 // A query may read the whole play, which mustn't delay another connection's cue.
