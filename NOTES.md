@@ -4,6 +4,13 @@
 - **Is the caption on the screen "ahead"?** We say no. Between equally good matches, those after it come first, then the caption itself, and then those before it, nearest first. So a search during a chorus puts the chorus's next repeat first.
 - **How short is a caption, and how fast is too fast?** The spec gives no numbers. We take 60 characters, and a reading time of 60 ms a character, but at least a second.
 - **Should `START` work when the store is full?** We say no, since the screen would freeze in the middle of the show if the reserve ran out. No command removes old reports, so the cure is more memory or a shorter play.
+- **Should the show go on when a cue can't be saved?** We say no, so that the report is always whole. But a full or failing disk, or a reserve that runs out, freezes the screen, and even `BLANK` is refused. The alternative is to show the cue anyway, and leave a hole in the report.
+- **How exact do the report's times have to be?** A cue is timed by the machine's clock as its save begins. So a save that takes 3 s adds that much to its caption, which may hide that it flashed by, and a correction of the clock changes the time of the one caption that's then on the screen. The alternative is to time the screen itself with a stopwatch, and save that too.
+- **Should a long speech be paired line by line?** We only pair it at its pauses. So in 80 lines without one, `FIND` may be two to six captions out and still score 100. Shorter speeches cure it. The alternative is a mark that pairs two lines without being a pause.
+- **Should `FIND` allow for other spellings?** We compare letters, so `τω` doesn't find an edition's `τῶι`, and `ι` typed for a heard `η` or `ει` is a miss. Allowing for those would find more, and make more ties.
+- **Is restoring a blanked caption a repeat?** The report says so, and judges the two showings apart, though the actors may have repeated nothing. The alternative is to call it a resumption, and add the times.
+- **Should a projector have a token of its own?** It has the operator's, so whoever holds that machine can cue and edit.
+- **Has a projector that closes its sending side gone?** We say yes, and close the connection, so a script has to keep its input open after `WATCH`. Otherwise each one that had really gone would keep its connection for a while.
 
 ## Rules that must always hold
 1. Searching never changes the caption that the audience sees.
@@ -20,7 +27,7 @@
 - A caption ends with a sentence or a clause if one is near, and otherwise a passage's captions are about even. A caption never spans two speeches.
 - Words are never cut, so a translation with a word of over 60 characters is refused. A no-break space holds two words together, and a language without spaces needs some added. Characters are Unicode code points.
 - A pause at either end of a speech, or next to another, is ignored. There's no way to put `|` or `//` in the text itself.
-- Between pauses, the original is shared among the captions in proportion to their words. So in a long passage a search may land a caption or so away, and shorter speeches make it more exact.
+- Between pauses, the original is shared among the captions in proportion to their words. So in a long passage a search may land a few captions away.
 - `FIND` also takes `ł`, `ø`, `œ`, `ß` and the like for `l`, `o`, `oe` and `ss`.
 - A line with a control character other than a tab, or with a mark that changes the text's direction, is refused. A blank line gets no reply.
 - `NEXT` at the last caption is refused, and leaves it on the screen.
