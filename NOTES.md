@@ -1,16 +1,7 @@
 # Notes
 
 ## Open questions
-- **Is the caption on the screen "ahead"?** We say no. Between equally good matches, those after it come first, then the caption itself, and then those before it, nearest first. So a search during a chorus puts the chorus's next repeat first.
-- **How short is a caption, and how fast is too fast?** The spec gives no numbers. We take 60 characters, and a reading time of 60 ms a character, but at least a second.
-- **Should `START` work when the store is full?** We say no, since the screen would freeze in the middle of the show if the reserve ran out. No command removes old reports, so the cure is more memory or a shorter play.
-- **Should the show go on when a cue can't be saved?** We say no, so that the report is always whole. But a full or failing disk, or a reserve that runs out, freezes the screen, and even `BLANK` is refused. The alternative is to show the cue anyway, and leave a hole in the report.
-- **How exact do the report's times have to be?** A cue is timed by the machine's clock as its save begins. So a save that takes 3 s adds that much to its caption, which may hide that it flashed by, and a correction of the clock changes the time of the one caption that's then on the screen. The alternative is to time the screen itself with a stopwatch, and save that too.
-- **Should a long speech be paired line by line?** We only pair it at its pauses. So in 80 lines without one, `FIND` may be two to six captions out and still score 100. Shorter speeches cure it. The alternative is a mark that pairs two lines without being a pause.
-- **Should `FIND` allow for other spellings?** We compare letters, so `τω` doesn't find an edition's `τῶι`, and `ι` typed for a heard `η` or `ει` is a miss. Allowing for those would find more, and make more ties.
 - **Is restoring a blanked caption a repeat?** The report says so, and judges the two showings apart, though the actors may have repeated nothing. The alternative is to call it a resumption, and add the times.
-- **Should a projector have a token of its own?** It has the operator's, so whoever holds that machine can cue and edit.
-- **Has a projector that closes its sending side gone?** We say yes, and close the connection, so a script has to keep its input open after `WATCH`. Otherwise each one that had really gone would keep its connection for a while.
 
 ## Rules that must always hold
 1. Searching never changes the caption that the audience sees.
@@ -24,19 +15,22 @@
 9. The speeches are numbered from 1 with no gaps, and don't change during a performance.
 
 ## Other rules
+- A caption has up to 60 characters, and needs 60 ms a character, but at least a second.
 - A caption ends with a sentence or a clause if one is near, and otherwise a passage's captions are about even. A caption never spans two speeches.
 - Words are never cut, so a translation with a word of over 60 characters is refused. A no-break space holds two words together, and a language without spaces needs some added. Characters are Unicode code points.
 - A pause at either end of a speech, or next to another, is ignored. There's no way to put `|` or `//` in the text itself.
-- Between pauses, the original is shared among the captions in proportion to their words. So in a long passage a search may land a few captions away.
-- `FIND` also takes `ł`, `ø`, `œ`, `ß` and the like for `l`, `o`, `oe` and `ss`.
+- A speech is paired only at its pauses. Between them, the original is shared among the captions in proportion to their words. So in 80 lines without a pause, `FIND` may be two to six captions out and still score 100.
+- The caption on the screen isn't "ahead". Between equally good matches, those after it come first, then the caption itself, and then those before it, nearest first. So a search during a chorus puts the chorus's next repeat first.
+- `FIND` compares letters, not sounds. So `τω` doesn't find an edition's `τῶι`, and `ι` typed for a heard `η` or `ει` is a miss. It does take `ł`, `ø`, `œ`, `ß` and the like for `l`, `o`, `oe` and `ss`.
 - A line with a control character other than a tab, or with a mark that changes the text's direction, is refused. A blank line gets no reply.
 - `NEXT` at the last caption is refused, and leaves it on the screen.
 - A cue that wouldn't change the screen isn't recorded, and the caption's time runs on.
-- A cue is saved before it's shown. If the disk fails, cues are refused and the screen stays as it is.
+- A cue is saved before it's shown, and is refused if it can't be, so the report is always whole. A full or failing disk, or a reserve that runs out, freezes the screen, and even `BLANK` is refused.
+- A cue is timed by the machine's clock as its save begins, after any wait for earlier commands. So one save that takes 3 s adds that much to its caption, and a correction of the clock changes the time of the caption that's then on the screen.
 - `STATUS`, `LIST` and `REPORT` wait while an earlier change is being saved. `FIND` doesn't.
-- When the store is full, `START` and edits that add to the play are refused. A running performance goes on from the store's reserve, which is about 1% of the server's memory: some 2,400 of the widest cues in 64 MB.
+- When the store is full, `START` and edits that add to the play are refused. A running performance goes on from the store's reserve, which is about 1% of the server's memory: some 2,400 of the widest cues in 64 MB. No command removes old reports, so the cure is more memory or a shorter play.
 - A request that runs out of memory gets `ERR busy`, or `ERR unsure` if the store had begun to save it. `INSERT` and `REMOVE` need room for a copy of all the later speeches, so shorten a play that fills the memory from its end.
 - Each showing of a caption is judged by itself, on the machine's clock. It isn't judged while it's still on the screen, or if the clock was set back to before it appeared. Time while the server was down counts as time on the screen.
 - Reports are kept for good, with the positions and the text that the play had on the night.
-- What a projector sends is ignored, and one that falls behind skips to the present screen.
-- Everyone with the token shares one stage, and a projector logs in with the same token.
+- What a projector sends is ignored, and one that falls behind skips to the present screen. Once it closes its sending side it has gone, and its connection is closed.
+- Everyone with the token shares one stage. A projector uses the operator's token, so whoever holds that machine can cue and edit.

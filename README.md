@@ -9,6 +9,11 @@ A TCP server that divides a translated play into captions, and finds the place a
 
 The data folder holds one play and the record of its performances. After a restart, a performance goes on from the same caption. Connect with any line client, such as `nc 127.0.0.1 7000`. Nothing is encrypted, so keep the server on the crew's own network.
 
+Three things can catch an operator out:
+- **A full disk freezes the screen.** A cue that can't be saved is refused, even `BLANK`. Check that there's room before the show.
+- **Enter a long speech a sentence or two at a time,** each with its own `ADD`. The two languages are paired only at a speech's pauses, so in a long passage `FIND` can be several captions out.
+- **A projector has to keep its input open after `WATCH`.** Once it closes its sending side, the server takes it to have gone, and closes the connection.
+
 ## A short evening
 
 The operator types the lines that begin with `>`.
