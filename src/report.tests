@@ -90,6 +90,66 @@ test "there's no report before the first performance" {
   expect desk.send("REPORT") == "ERR missing"
 }
 
+// Starts a play whose captions each need a second, and sends each line at its time since START.
+fn lament(lines: [(Duration, Str)]) -> Desk {
+  var desk = Desk(["οἴμοι | Alas!", "ἰώ | Oh!", "φεῦ | Woe!"])
+  _ = desk.send("START")
+  for (time, line) in lines {
+    desk.now = Moment.epoch() + time
+    expect desk.send(line).contains("OK")
+  }
+
+  desk
+}
+
+test "a caption that's blanked and restored is resumed, and keeps the time that it had" {
+  var desk = lament([(0s, "NEXT"), (2s, "BLANK"), (3s, "BACK"), (3.3s, "NEXT"), (5.3s, "END")])
+  expect report_lines(edit desk, "PATH")
+    == "0:00 next 1.1-1.1, 0:02 blank, 0:03 resume 1.1-2.1, 0:05 end"
+  expect report_lines(edit desk, "FAST") == ""
+}
+
+test "a showing and its resumptions are judged together, without the blanks" {
+  (end, too_fast) = each((4.399s, "0:00 1.1 shown 999ms needed 1000ms Alas!"), (4.4s, ""))
+  var desk = lament([
+    (0s, "NEXT"),
+    (0.3s, "BLANK"),
+    (2s, "GO 1"),
+    (2.3s, "BLANK"),
+    (4s, "BACK"),
+    (end, "END"),
+  ])
+  expect report_lines(edit desk, "PATH")
+    == "0:00 next 1.1-1.1, 0:00 blank, 0:02 resume 1.1-1.1, 0:02 blank, 0:04 resume 1.1-1.1, 0:04 end"
+  expect report_lines(edit desk, "FAST") == too_fast
+}
+
+test "after a blank, an earlier caption is still a repeat, and is judged by itself" {
+  var desk = lament([(0s, "NEXT"), (2s, "NEXT"), (4s, "BLANK"), (5s, "GO 1"), (5.4s, "END")])
+  expect report_lines(edit desk, "PATH")
+    == "0:00 next 1.1-2.1, 0:04 blank, 0:05 repeat 1.1-1.1, 0:05 end"
+  expect report_lines(edit desk, "FAST") == "0:05 1.1 shown 400ms needed 1000ms Alas!"
+}
+
+test "a caption is judged on its time so far while it's blanked, and not while it's resumed" {
+  var desk = lament([(0s, "NEXT"), (0.4s, "BLANK")])
+  desk.now += 0.6s
+  expect report_lines(edit desk, "FAST") == "0:00 1.1 shown 400ms needed 1000ms Alas!"
+
+  desk.now += 1s
+  perform(edit desk, ["BACK"], 0.1s)
+  expect report_lines(edit desk, "FAST") == ""
+
+  desk.now += 0.1s
+  _ = desk.send("NEXT")
+  expect report_lines(edit desk, "FAST") == "0:00 1.1 shown 600ms needed 1000ms Alas!"
+}
+
+test "a showing isn't judged if the clock was set back to before a resumption began" {
+  var desk = lament([(0s, "NEXT"), (0.9s, "BLANK"), (2s, "BACK"), (1.5s, "END")])
+  expect report_lines(edit desk, "FAST") == ""
+}
+
 table Step | line: Str {
   next     | "NEXT"
   back     | "BACK"
