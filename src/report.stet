@@ -4,8 +4,9 @@ import ./stage { Cue, Move, Surtitle }
 
 // ## The path
 
-// How a run of captions was reached. A jump either way is a repeat if its caption was shown before.
-pub type Arrival = next | skip | back | repeat
+// How a run of captions was reached. A jump either way is a repeat if its caption was shown before,
+// unless it only resumes the caption that had just been blanked.
+pub type Arrival = next | skip | back | repeat | resume
 
 pub type Stretch = run(arrival: Arrival, first: Position, last: Position) | blank
 pub data Leg { at: Moment, stretch: Stretch }
@@ -16,6 +17,14 @@ spec fn position_of(cue: Cue) -> Position? {
 
 spec fn has_shown(cues: [Cue], position: Position) -> Bool {
   cues.any(cue => position_of(cue) == position)
+}
+
+// Whether a blank took a caption down, and this cue, the next, put the same one up again.
+spec fn resumes(cues: [Cue], index: Int) -> Bool {
+  2 <= index < cues.size
+    and cues[index - 1].action is :blank
+    and position_of(cues[index]) is some(position)
+    and position_of(cues[index - 2]) == position
 }
 
 // Whether a cue went straight on from the caption on the screen to the play's next.
@@ -32,7 +41,9 @@ spec fn tells_of(leg: Leg, cues: [Cue], start: Int, end: Int) -> Bool {
     :show(move, surtitle) => leg.stretch is :run(arrival, first, last)
       and first == surtitle.position
       and position_of(cues[end - 1]) == last
+      and (arrival is :resume) == resumes(cues, start)
       and match arrival {
+        :resume => true
         :next => move is :next
         :skip => move is :skip and not has_shown(cues[..start], first)
         :back => move is :back and not has_shown(cues[..start], first)
@@ -55,6 +66,15 @@ spec fn is_path(legs: [Leg], cues: [Cue], count: Int) -> Bool {
 
 pub fn path(cues: [Cue]) -> List<Leg> {
   claim is_path(result, cues, cues.size)
+
+  // A blank with the same caption on both sides is never laid at the actors' door.
+  claim every i in 2..result.size {
+    if result[i - 2].stretch is :run(_, _, taken_down)
+        and result[i - 1].stretch is :blank
+        and result[i].stretch is :run(:repeat, repeated, _) {
+      repeated != taken_down
+    }
+  }
 
   var legs = List<Leg>(), shown = Set<Position>()
   for index, cue in cues {
@@ -97,19 +117,33 @@ const min_reading_ms = 1_000
 
 pub data Rushed { at: Moment, surtitle: Surtitle, shown_ms: Int, needed_ms: Int }
 
-// A caption leaves the screen at the next cue, or else when the performance ends.
-spec fn micros_shown(cues: [Cue], ended: Moment?, index: Int) -> Int? {
+// What a cue put on the screen leaves it at the next cue, or else when the performance ends.
+spec fn micros_after(cues: [Cue], ended: Moment?, index: Int) -> Int? {
   cue = cues.get(index) else return none
   until = (if index + 1 < cues.size { some(cues[index + 1].at) } else { ended }) else return none
   (until - cue.at).micros()
 }
 
-// The cues among the first `count` whose captions had under a second, or under 60 ms a character.
+// The time of this cue's caption and its resumptions. There's none if one of those parts hasn't
+// ended, or ended before it began.
+spec fn micros_shown(cues: [Cue], ended: Moment?, index: Int) -> Int? {
+  decreases cues.size - index
+
+  part = micros_after(cues, ended, index) else return none
+  if part < 0 { return none }
+  if not resumes(cues, index + 2) { return part }
+  later = micros_shown(cues, ended, index + 2) else return none
+  part + later
+}
+
+// The cues among the first `count` that began a showing of under a second in all, or of under 60 ms
+// a character.
 spec fn too_fast(cues: [Cue], ended: Moment?, count: Int) -> [Int] {
   range_list(0, count).filter(
     index => cues.get(index)?.action is some(:show(_, seen))
+      and not resumes(cues, index)
       and micros_shown(cues, ended, index) is some(micros)
-      and 0 <= micros < max(1_000_000, 60_000 * seen.text.char_count())
+      and micros < max(1_000_000, 60_000 * seen.text.char_count())
   )
 }
 

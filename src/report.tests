@@ -61,9 +61,10 @@ test "a search, a refused cue or a cue to the same caption doesn't cut its time 
 
 test "each showing is judged, except the one that's still on the screen" {
   var desk = started()
-  perform(edit desk, ["NEXT", "BLANK", "BACK", "NEXT"], 500ms)
+  perform(edit desk, ["NEXT", "NEXT", "BACK", "NEXT"], 500ms)
+  brief = "shown 500ms needed 1000ms"
   expect report_lines(edit desk, "FAST")
-    == "0:00 1.1 shown 500ms needed 1000ms a, 0:01 1.1 shown 500ms needed 1000ms a"
+    == "0:00 1.1 {brief} a, 0:00 1.2 {brief} b, 0:01 1.1 {brief} a"
 }
 
 test "a clock that's set back doesn't make a caption too fast" {
@@ -159,10 +160,53 @@ table Step | line: Str {
   find     | "FIND γ"
 }
 
-type HalfSeconds = Int where 0 <= it <= 6
+// How far the clock moves after a step. Below 0, it's set back.
+type HalfSeconds = Int where -1 <= it <= 6
 
-// What someone in the audience saw. A blank screen's position is "blank".
-data Seen { position: Text, time: Duration = 0s }
+// A caption, from when it appeared until a different one did.
+data Reading { position: Text, began: Moment, time: Duration = 0s, is_spoiled: Bool = false }
+
+// Someone in the audience, who sees only the screen and the clock.
+data Watcher {
+  screens: List<Text> = ["blank"],  // the positions that they saw, and the blanks
+  changed: Moment = Moment.epoch(),
+  readings: List<Reading> = [],
+  resumed: List<Text> = [],  // the time and position of each caption that came back
+}
+
+fn Watcher.screen(self) -> Text { @screens[@screens.size - 1] }
+
+fn Watcher.look(edit self, status: Str, now: Moment) {
+  screen = if status.starts_with("SHOW") { status[5..8] } else { "blank" }
+  if screen == @screen() { return }
+
+  if @screen() != "blank" {
+    edit reading = @readings[@readings.size - 1]
+    if now < @changed { reading.is_spoiled = true }
+    reading.time += now - @changed
+  }
+
+  if @readings.last()?.position == screen {
+    @resumed.push("{clock_face(now)} {screen}")
+  } else if screen != "blank" {
+    @readings.push(Reading { position: screen, began: now })
+  }
+
+  @screens.push(screen)
+  @changed = now
+}
+
+fn Watcher.too_fast(self) -> List<Text> {
+  finished = @readings[..@readings.size - if @screen() == "blank" { 0 } else { 1 }]
+  finished
+    .filter(one => not one.is_spoiled and one.time < if one.position == "4.1" { 3s } else { 1s })
+    .map(one => "{clock_face(one.began)} {one.position} shown {one.time.ms()}ms")
+}
+
+fn clock_face(now: Moment) -> Text {
+  seconds = now.ms().abs() / 1_000
+  "{if now.ms() < 0 { "-" } else { "" }}{seconds / 60}:{(seconds % 60).zero_pad(2)}"
+}
 
 // Lists every caption of a path's runs, and its blanks.
 fn spelled_out(legs: Str) -> List<Text> {
@@ -177,26 +221,44 @@ fn spelled_out(legs: Str) -> List<Text> {
   positions
 }
 
-test "the report agrees with someone who watches the screen with a stopwatch" (
-  steps: List<(Step, HalfSeconds)>,
-) {
-  var desk = started(), seen: List<Seen> = [Seen { position: "blank" }]
-  for (step, halves) in steps {
-    perform(edit desk, [step.line], halves * 500ms)
-    status = desk.send("STATUS")
-    position = if status.starts_with("SHOW") { status[5..8] } else { "blank" }
-    if position != seen[seen.size - 1].position { seen.push(Seen { position }) }
-    seen[seen.size - 1].time += halves * 500ms
-  }
+fn expect_same_readings(edit desk: Desk, watcher: Watcher) {
+  legs = report_lines(edit desk, "PATH")
+  resumed = legs.split(',').filter(leg => leg.contains("resume"))
+  expect resumed.map(leg => leg.trim().cut_last('-').0.replace(" resume", "")) == watcher.resumed
 
-  _ = desk.send("END")
-  expect spelled_out(report_lines(edit desk, "PATH")) == seen[1..].map(one => copy one.position)
-
-  too_fast = seen.filter(
-    one => one.position != "blank" and one.time < if one.position == "4.1" { 3s } else { 1s }
-  )
   reply = desk.send("REPORT")
   reported = reply.lines().filter(line => line.starts_with("FAST"))
-  expect reported.map(line => line.words().list()[2..5].join(" "))
-    == too_fast.map(one => "{one.position} shown {one.time.ms()}ms")
+  expect reported.map(line => line.words().list()[1..5].join(" ")) == watcher.too_fast()
+}
+
+// Compares the report with what a Watcher saw, both before the END and after it.
+fn watch(steps: [(Step, HalfSeconds)]) {
+  var desk = started(), watcher = Watcher {}
+  for (step, halves) in steps {
+    _ = desk.send(step.line)
+    watcher.look(desk.send("STATUS"), desk.now)
+    desk.now += halves * 500ms
+  }
+
+  expect_same_readings(edit desk, watcher)
+
+  status = desk.send("END")
+  expect spelled_out(report_lines(edit desk, "PATH")) == watcher.screens[1..]
+  watcher.look(status, desk.now)
+  expect_same_readings(edit desk, watcher)
+}
+
+test "the report agrees with someone who watches the screen and the clock" (
+  steps: List<(Step, HalfSeconds)>,
+) {
+  watch(steps)
+}
+
+// Steps that are drawn freely seldom resume one caption several times.
+test "it also agrees when the screen is blanked after every step" (
+  steps: List<(Step, HalfSeconds, HalfSeconds)>,
+) {
+  var with_blanks = List<(Step, HalfSeconds)>()
+  for (step, shown, blanked) in steps { with_blanks.append([(step, shown), (:blank, blanked)]) }
+  watch(with_blanks)
 }
