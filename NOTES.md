@@ -1,7 +1,7 @@
 # Notes
 
 ## Open questions
-- **Is restoring a blanked caption a repeat?** The report says so, and judges the two showings apart, though the actors may have repeated nothing. The alternative is to call it a resumption, and add the times.
+None.
 
 ## Rules that must always hold
 1. Searching never changes the caption that the audience sees.
@@ -13,6 +13,8 @@
 7. A crash loses no speech or cue that was confirmed.
 8. The screen is blank or holds the play's caption at its position, and `NEXT` and `BACK` pass over no caption.
 9. The speeches are numbered from 1 with no gaps, and don't change during a performance.
+10. Blanking a caption and restoring it is never reported as the actors repeating themselves.
+11. A caption is too fast exactly when its time on the screen, with its resumptions, falls short. Blank time never counts as reading time.
 
 ## Other rules
 - A caption has up to 60 characters, and needs 60 ms a character, but at least a second.
@@ -30,7 +32,7 @@
 - `STATUS`, `LIST` and `REPORT` wait while an earlier change is being saved. `FIND` doesn't.
 - When the store is full, `START` and edits that add to the play are refused. A running performance goes on from the store's reserve, which is about 1% of the server's memory: some 2,400 of the widest cues in 64 MB. No command removes old reports, so the cure is more memory or a shorter play.
 - A request that runs out of memory gets `ERR busy`, or `ERR unsure` if the store had begun to save it. `INSERT` and `REMOVE` need room for a copy of all the later speeches, so shorten a play that fills the memory from its end.
-- Each showing of a caption is judged by itself, on the machine's clock. It isn't judged while it's still on the screen, or if the clock was set back to before it appeared. Time while the server was down counts as time on the screen.
-- Reports are kept for good, with the positions and the text that the play had on the night.
+- A showing and its resumptions are judged together, on the machine's clock, and a true repeat is judged by itself. A caption isn't judged while it's on the screen, and while it's blanked it's judged on its time so far. If the clock was set back so that any one part ended before it began, the whole isn't judged. Time while the server was down counts as time on the screen.
+- Reports are kept for good, with the positions and the text that the play had on the night. They're worked out from the saved cues, so today's rules apply to every performance.
 - What a projector sends is ignored, and one that falls behind skips to the present screen. Once it closes its sending side it has gone, and its connection is closed.
 - Everyone with the token shares one stage. A projector uses the operator's token, so whoever holds that machine can cue and edit.

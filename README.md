@@ -95,7 +95,9 @@ A request is one line of UTF-8, and its command may be in either case. A reply i
 
 `FIND` looks in both languages, and ignores accents, breathings, case and punctuation. Punctuation inside a word of the play can be left out or typed as a space, so `tomorrow` and `to morrow` both find `to-morrow`. Words score most when they come in order with nothing between them, and a word that shares only its first four letters scores half. If the words span two captions, the later one scores best, since that's where the actors are.
 
-In a report, each `PATH` line is a run of consecutive captions, with the time since `START` and how it was reached: as the `next` caption, by a `skip` ahead, by going `back` to one not yet shown, or by a jump to `repeat` one. A `FAST` line is a caption that had under a second, or under 60 ms a character.
+In a report, each `PATH` line is a run of consecutive captions, with the time since `START` and how it was reached: as the `next` caption, by a `skip` ahead, by going `back` to one not yet shown, or by a jump to `repeat` one. If `BLANK` took a caption down and it's the next to be shown, by `BACK` or by `GO`, its run says `resume` instead.
+
+A `FAST` line is a caption that had under a second, or under 60 ms a character. A showing and its resumptions are added up, without the blanks, and get one line, with the time at which the first began. A repeat is judged by itself. A caption isn't judged while it's on the screen, and while it's blanked it's judged on its time so far.
 
 A caption has up to 60 characters. The limits are 64 KiB in a line, 5,000 speeches and 2 MB in a play, 20 words in a search, and 50,000 cues in a performance.
 
@@ -108,7 +110,7 @@ A caption has up to 60 characters. The limits are 64 KiB in a line, 5,000 speech
 - **Cues land where they should.** `NEXT` and `BACK` pass over no caption, `GO` shows the one that it names, `BLANK` keeps the place, and `BACK` then restores the caption. During a performance, the stage refuses a cue only if there's no such caption or it has had 50,000, and then nothing changes.
 - **The screen is blank, or holds the play's caption at its position.** A projector is sent nothing but that screen. That it's sent each change is only tested.
 - **The record tells what was on the screen.** Each change of the screen adds one cue, or the performance's end. No other cue is added, none is changed or removed, and during a performance the screen always agrees with the last one. Each gets the time at which its command was run, but reading that time from the clock is only tested.
-- **The report follows from the record.** It's given all of that performance's cues, in order. The path covers each cue once, and says rightly how each run was reached. A caption is too fast exactly when the next cue, or the end, came sooner than the time above, unless the clock was set back to before it appeared. Putting those two lists into the reply is only tested.
+- **The report follows from the record.** It's given all of that performance's cues, in order. The path covers each cue once, and says rightly how each run was reached. A caption that's blanked and restored is a `resume`, and never a `repeat`. A showing is too fast exactly when its time, with its resumptions and without the blanks, is under the time above, unless it's still on the screen or one of its parts ended before it began. Putting those two lists into the reply is only tested.
 - **The speeches stay numbered with no gaps,** so renumbering them never panics. An edit keeps every other speech, in order, and the play doesn't change during a performance.
 - A connection's commands are read only after the library has accepted its token.
 

@@ -90,10 +90,8 @@ pub fn path(cues: [Cue]) -> List<Leg> {
         if move is :next and legs.last()?.stretch is some(:run(arrival, first, _)) {
           legs[legs.size - 1].stretch = :run(arrival, first, position)
         } else {
-          legs.push(Leg {
-            at: cue.at,
-            stretch: :run(arrival_by(move, was_shown), position, position),
-          })
+          arrival = arrival_by(is_resumption(cues, index), move, was_shown)
+          legs.push(Leg { at: cue.at, stretch: :run(arrival, position, position) })
         }
       }
     }
@@ -102,11 +100,21 @@ pub fn path(cues: [Cue]) -> List<Leg> {
   legs
 }
 
-table arrival_by(move: Move, was_shown: Bool) -> Arrival {
-  :next | _     => :next
-  _     | true  => :repeat
-  :skip | false => :skip
-  :back | false => :back
+table arrival_by(is_resumed: Bool, move: Move, was_shown: Bool) -> Arrival {
+  true  | _     | _     => :resume
+  false | :next | _     => :next
+  false | _     | true  => :repeat
+  false | :skip | false => :skip
+  false | :back | false => :back
+}
+
+fn is_resumption(cues: [Cue], index: Int) -> Bool {
+  claim result == resumes(cues, index)
+
+  cues.get(index - 2)?.action is some(:show(_, taken_down))
+    and cues.get(index - 1)?.action is some(:blank)
+    and cues.get(index)?.action is some(:show(_, restored))
+    and restored.position == taken_down.position
 }
 
 // ## Captions that went by too fast
@@ -136,29 +144,30 @@ spec fn micros_shown(cues: [Cue], ended: Moment?, index: Int) -> Int? {
   part + later
 }
 
-// The cues among the first `count` that began a showing of under a second in all, or of under 60 ms
-// a character.
-spec fn too_fast(cues: [Cue], ended: Moment?, count: Int) -> [Int] {
-  range_list(0, count).filter(
-    index => cues.get(index)?.action is some(:show(_, seen))
-      and not resumes(cues, index)
-      and micros_shown(cues, ended, index) is some(micros)
-      and micros < max(1_000_000, 60_000 * seen.text.char_count())
-  )
+// Whether this cue began a showing of under a second in all, or of under 60 ms a character.
+spec fn is_too_fast(cues: [Cue], ended: Moment?, index: Int) -> Bool {
+  cues.get(index)?.action is some(:show(_, seen))
+    and not resumes(cues, index)
+    and micros_shown(cues, ended, index) is some(micros)
+    and micros < max(1_000_000, 60_000 * seen.text.char_count())
 }
 
-// Whether `found` has just those cues, in order, each with its own caption and times.
+// Whether `caption` has this cue's own text and times.
+spec fn describes(caption: Rushed, cues: [Cue], ended: Moment?, index: Int) -> Bool {
+  cues.get(index) is some(cue)
+    and caption.at == cue.at
+    and cue.action is :show(_, seen)
+    and caption.surtitle == seen
+    and micros_shown(cues, ended, index) is some(micros)
+    and caption.shown_ms == micros / 1_000
+    and caption.needed_ms == max(1_000, 60 * seen.text.char_count())
+}
+
+// Whether `found` has just those of the first `count` cues that were too fast, in order.
 spec fn lists_too_fast(found: [Rushed], cues: [Cue], ended: Moment?, count: Int) -> Bool {
-  indexes = too_fast(cues, ended, count)
-  found.size == indexes.size and every i, caption in found {
-    cues.get(indexes[i]) is some(cue)
-      and caption.at == cue.at
-      and cue.action is :show(_, seen)
-      and caption.surtitle == seen
-      and micros_shown(cues, ended, indexes[i]) is some(micros)
-      and caption.shown_ms == micros / 1_000
-      and caption.needed_ms == max(1_000, 60 * seen.text.char_count())
-  }
+  indexes = range_list(0, count).filter(index => is_too_fast(cues, ended, index))
+  found.size == indexes.size
+    and every i, caption in found { describes(caption, cues, ended, indexes[i]) }
 }
 
 // `ended` is none while the performance runs, and then the caption on the screen isn't judged.
@@ -166,29 +175,51 @@ pub fn rushed(cues: [Cue], ended: Moment?) -> List<Rushed> {
   claim lists_too_fast(result, cues, ended, cues.size)
 
   var found = List<Rushed>()
-  for index, cue in cues {
+  for index in 0..cues.size {
     invariant lists_too_fast(found, cues, ended, index)
 
-    until = (cues.get(index + 1)?.at else ended) else break
-    if judge(cue, until) is some(caption) { found.push(caption) }
+    if judge(cues, ended, index) is some(caption) { found.push(caption) }
   }
 
   found
 }
 
-fn judge(cue: Cue, until: Moment) -> Rushed? {
-  // A caption is too fast exactly when it had under a second, or under 60 ms a character.
-  spec micros = (until - cue.at).micros()
-  claim (result is not none)
-    == (cue.action is :show(_, seen)
-      and 0 <= micros < max(1_000_000, 60_000 * seen.text.char_count()))
+fn judge(cues: [Cue], ended: Moment?, index: Int) -> Rushed? {
+  claim (result is not none) == is_too_fast(cues, ended, index)
+  claim if result is some(caption) { describes(caption, cues, ended, index) }
 
+  cue = cues[index]
   :show(_, surtitle) = cue.action else return none
+  if is_resumption(cues, index) { return none }  // It's judged with the showing that it resumes.
 
-  // If the clock was set back meanwhile, there's no telling how long the caption was shown.
-  if until < cue.at { return none }
-
-  shown_ms = (until - cue.at).ms()
+  shown_ms = (try total_micros(cues, ended, index)) / 1_000
   needed_ms = max(min_reading_ms, ms_per_character * surtitle.text.char_count())
-  if shown_ms < needed_ms { Rushed { at: cue.at, surtitle, shown_ms, needed_ms } } else { none }
+  if shown_ms >= needed_ms { return none }
+  Rushed { at: cue.at, surtitle, shown_ms: Int(shown_ms), needed_ms }
+}
+
+// Adds up the showing that begins at `start` and its resumptions. An i128 holds the sum, however
+// far the clock was moved.
+fn total_micros(cues: [Cue], ended: Moment?, start: Int) -> i128? {
+  spec whole = micros_shown(cues, ended, start)
+  claim result == whole
+
+  var total: i128 = 0, part = start
+  loop {
+    invariant if micros_shown(cues, ended, part) is some(left) {
+      whole is some(micros) and micros == total + left
+    } else {
+      whole is none
+    }
+
+    began = cues[part].at
+    until = try (cues.get(part + 1)?.at else ended)
+
+    // If the clock was set back meanwhile, there's no telling how long the caption was shown.
+    if until < began { return none }
+
+    total += (until - began).micros()
+    part += 2  // A resumption comes after a blank.
+    if not is_resumption(cues, part) { return total }
+  }
 }
