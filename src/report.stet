@@ -223,3 +223,18 @@ fn total_micros(cues: [Cue], ended: Moment?, start: Int) -> i128? {
     if not is_resumption(cues, part) { return total }
   }
 }
+
+// Blank time is never reading time. If two records differ only in how long their blanks lasted,
+// each caption had the same time in both.
+pub proof fn blanks_do_not_count(a: [Cue], a_end: Moment?, b: [Cue], b_end: Moment?, start: Int) {
+  require a.size == b.size and every i, cue in a {
+    cue.action == b[i].action
+      and (cue.action is :blank or micros_after(a, a_end, i) == micros_after(b, b_end, i))
+  }
+
+  require a.get(start)?.action is some(:show(_, _))
+  claim micros_shown(a, a_end, start) == micros_shown(b, b_end, start)
+  decreases a.size - start
+
+  if resumes(a, start + 2) { blanks_do_not_count(a, a_end, b, b_end, start + 2) }
+}
