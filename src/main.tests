@@ -1,4 +1,5 @@
 // These tests run the real main on a simulated network, disk and clock.
+import sim
 import tasks
 import server/scenarios {
   checkpoint, close, move_clock, power_loss, send_sigterm, set_disk_fault, start, wait, write_bytes,
@@ -207,6 +208,45 @@ test "captions that follow a small correction of the clock keep their time on th
     }
 
     expect not send("desk", "REPORT").contains("FAST")
+  })
+}
+
+// The report's lines that have this tag, without it.
+fn reported(tag: Str) -> List<Text> {
+  report = send("desk", "REPORT")
+  report.lines().filter_map(line => copy line.strip_prefix("{tag} "))
+}
+
+// Two operators each send a line, exactly `gap` apart, however long the first takes to be answered.
+fn send_apart(first: Str, gap: Duration, second: Str) {
+  log_in("other")
+  _ = tasks.all(
+    () => send("desk", first),
+    () => {
+      wait(gap)
+      send("other", second)
+    },
+  )
+}
+
+test "a BLANK that follows a small correction of the clock ends its caption's time" {
+  sim.set_max_delay(0ms)  // so that the fakes take no time, and the answer is exact
+  with_server(() => {
+    start_performance()
+    move_clock(-30s)
+    send_apart("NEXT", 200ms, "BLANK")
+    expect reported("FAST") == ["-0:29 1.1 shown 200ms needed 1000ms a"]
+  })
+}
+
+test "whichever command takes a caption down after the clock is set back, the time is right" {
+  sim.set_max_delay(0ms)
+  (line, correction) = (each("NEXT", "BACK", "GO 1.1", "BLANK", "END"), each(-30s, -2m))
+  with_server(() => {
+    start_performance()
+    move_clock(correction)
+    send_apart("GO 1.2", 200ms, line)
+    expect reported("FAST").map(fast => copy fast.cut(' ').1) == ["1.2 shown 200ms needed 1000ms b"]
   })
 }
 
