@@ -109,7 +109,7 @@ A caption has up to 60 characters. The limits are 64 KiB in a line, 5,000 speech
 - **Accents don't change the words that a search compares.** Two texts that differ only in their combining marks, once decomposed, give the same words. Strokes as in `ł`, accents that are characters of their own, and that the scores depend on nothing but those words are only tested.
 - **Cues land where they should.** `NEXT` and `BACK` pass over no caption, `GO` shows the one that it names, `BLANK` keeps the place, and `BACK` then restores the caption. During a performance, the stage refuses a cue only if there's no such caption or it has had 50,000, and then nothing changes.
 - **The screen is blank, or holds the play's caption at its position.** A projector is sent nothing but that screen. That it's sent each change is only tested.
-- **The record tells what was on the screen.** Each change of the screen adds one cue, or the performance's end. No other cue is added, none is changed or removed, and during a performance the screen always agrees with the last one. Each gets the time at which its command was run, but reading that time from the clock is only tested.
+- **The record tells what was on the screen.** Each change of the screen adds one cue, or the performance's end. No other cue is added, none is changed or removed, and during a performance the screen always agrees with the last one. Each cue, start and end gets the time that the machine's clock gave during its own save.
 - **The report follows from the record.** It's given all of that performance's cues, in order. The path covers each cue once, and says rightly how each run was reached. A caption that's blanked and restored is a `resume`, and never a `repeat`. A showing is too fast exactly when its time, with its resumptions and without the blanks, is under the time above, unless it's still on the screen or one of its parts ended before it began. Putting those two lists into the reply is only tested.
 - **The speeches stay numbered with no gaps,** so renumbering them never panics. An edit keeps every other speech, in order, and the play doesn't change during a performance.
 - A connection's commands are read only after the library has accepted its token.

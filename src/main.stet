@@ -9,8 +9,11 @@ import tasks
 import server/config
 import server/listener
 import server/saved_state
-import ./state { database }
+import ./state { State, database }
 import ./talk
+
+// Every change that's saved runs State.rules. So they all go through talk.save, which times them.
+claim never uses State.rules except [talk.save]
 
 data Options is cli.Cli {
   listen: net.Address,  // where clients connect

@@ -1,5 +1,5 @@
 // What it means for the record of cues to be true. State.rules proves it of every change, apart
-// from the times, which commands.run proves.
+// from the times, which talk.save proves.
 import ./play { Play, is_ahead }
 import ./stage { Cue, Stage, Surtitle }
 

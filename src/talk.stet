@@ -12,6 +12,7 @@ import server/slots
 import ./commands
 import ./protocol
 import ./queries
+import ./record
 import ./rejection { Rejection }
 import ./replies
 import ./state { State, database }
@@ -128,13 +129,29 @@ fn in_turn<R, E>(work: fn() -> R fails E) -> R {
 }
 
 fn save(command: protocol.Command) -> Text {
+  // No command has a change of its own, which would escape the claim on the one below.
+  claim saved_state.Database.change.calls.size <= 1
+  claim if succeeds {
+    any commands.run(_, _, now) returned _ { machine_time returned (now) }
+  }
+
   database.change(rules.no_caller(), (state, tx) => {
+    // Whatever a change records has the time that was read during that change.
+    claim if succeeds {
+      last machine_time returned now and record.is_timed((old state).stage, state.stage, now)
+    }
+
     // The show has to go on, so it may use the store's reserve of memory and disk.
     if state.stage.is_performing() { tx.allow_when_full() }
-
-    // `tx.now` stands still after the clock is set back, which would give captions no time.
-    commands.run(edit state, command, Moment.from_ms(Clock.now().ms()))
+    commands.run(edit state, command, machine_time())
   })
+}
+
+// The store's `tx.now` won't do, since it stands still after the clock is set back.
+fn machine_time() -> Moment {
+  claim last Clock.now returned now and result.ms() == now.ms()
+
+  Moment.from_ms(Clock.now().ms())
 }
 
 // A query may read the whole play, which mustn't delay another connection's cue.
