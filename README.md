@@ -123,6 +123,6 @@ Two of the rules are also checked on every change, which isn't saved if it break
 All the rest, which includes:
 - reading the other commands' names, numbers and positions, and the wording of replies
 - scores (against trying every pairing of words), and where captions break
-- several operators at once
+- several operators at once, and that the recorded times match the screen's when the clock is corrected or a cue waits for a slow save
 - that confirmed edits and cues survive a crash or a power failure, that a check waits for a command that's being saved, and that a projector shows only what was saved
 - on the built server, the largest play, that requests are answered as memory runs short, and that cues and searches go on when the store's memory fills up during a performance. A full disk is only simulated, and there a cue is refused.

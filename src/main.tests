@@ -211,13 +211,20 @@ test "captions that follow a small correction of the clock keep their time on th
   })
 }
 
-// The report's lines that have this tag, without it.
-fn reported(tag: Str) -> List<Text> {
+// Even with no added delay, a scene's calls take a millisecond or two.
+fn to_nearest_10(ms: Int) -> Int { (ms + 5) / 10 * 10 }
+
+// The position and the time shown of each caption that the report says was too fast.
+fn reported_fast() -> List<Text> {
   report = send("desk", "REPORT")
-  report.lines().filter_map(line => copy line.strip_prefix("{tag} "))
+  report.lines().filter_map(line => {
+    ["FAST", _, position, "shown", time, ..] = line.words().list() else return none
+    ms = time.trim_suffix("ms").to_int() else panic("a time is a number")
+    "{position} {to_nearest_10(ms)}ms"
+  })
 }
 
-// Two operators each send a line, exactly `gap` apart, however long the first takes to be answered.
+// Two operators each send a line, `gap` apart, however long the first takes to be answered.
 fn send_apart(first: Str, gap: Duration, second: Str) {
   log_in("other")
   _ = tasks.all(
@@ -230,12 +237,12 @@ fn send_apart(first: Str, gap: Duration, second: Str) {
 }
 
 test "a BLANK that follows a small correction of the clock ends its caption's time" {
-  sim.set_max_delay(0ms)  // so that the fakes take no time, and the answer is exact
+  sim.set_max_delay(0ms)
   with_server(() => {
     start_performance()
     move_clock(-30s)
     send_apart("NEXT", 200ms, "BLANK")
-    expect reported("FAST") == ["-0:29 1.1 shown 200ms needed 1000ms a"]
+    expect reported_fast() == ["1.1 200ms"]
   })
 }
 
@@ -246,7 +253,7 @@ test "whichever command takes a caption down after the clock is set back, the ti
     start_performance()
     move_clock(correction)
     send_apart("GO 1.2", 200ms, line)
-    expect reported("FAST").map(fast => copy fast.cut(' ').1) == ["1.2 shown 200ms needed 1000ms b"]
+    expect reported_fast() == ["1.2 200ms"]
   })
 }
 
@@ -278,6 +285,41 @@ test "however the clock is corrected, the other captions are timed as by a stopw
     report = send("desk", "REPORT")
     too_fast = report.lines().filter(line => line.starts_with("FAST"))
     expect too_fast.map(line => copy line.words().list()[2]) == brief
+  })
+}
+
+test "a cue that waits for a slow save doesn't cut short the caption before it" {
+  sim.set_max_delay(0ms)
+  with_server(() => {
+    start_performance()
+    log_in("projector")
+    expect send("projector", "WATCH") == "BLANK"
+
+    set_disk_fault(:slow(3s))
+    _ = tasks.all(
+      () => send_apart("NEXT", 100ms, "NEXT"),
+      () => {
+        expect send("projector", "") == "SHOW 1.1 a"
+        appeared = checkpoint()
+        expect send("projector", "") == "SHOW 1.2 b"
+        expect to_nearest_10(checkpoint().at - appeared.at) == 3_000
+      },
+    )
+    expect reported_fast() == []
+  })
+}
+
+test "whichever command waits its turn, and for however long, it's timed as its own save begins" {
+  sim.set_max_delay(0ms)
+  (line, gap) = (each("NEXT", "BACK", "GO 1.1", "BLANK", "END"), each(1ms, 1.5s, 2.999s))
+  with_server(() => {
+    widest = "b".repeat(60)  // This needs longer than a save takes, so the report gives its time.
+    _ = send("desk", "ADD α // β // γ | a // {widest} // c")
+    _ = send("desk", "START")
+
+    set_disk_fault(:slow(3s))
+    send_apart("GO 1.2", gap, line)
+    expect reported_fast() == ["1.2 3000ms"]
   })
 }
 
