@@ -45,10 +45,24 @@ fn perform(edit desk: listener.Connection) {
   if report.count(line => line.starts_with("PATH")) != 50_000 { panic("the path isn't whole") }
 }
 
+// One caption is resumed as often as a performance has room for.
+fn resume_throughout(edit desk: listener.Connection) {
+  _ = ask(edit desk, "START", "OK performance 2")
+  for _ in 0..25_000 {
+    for cue in ["GO 100", "BLANK"] { _ = ask(edit desk, cue, "OK performance 2") }
+  }
+
+  _ = ask(edit desk, "END", "OK preparing")
+
+  report = timed(edit desk, "REPORT", "OK performance 2")
+  if report.count(line => line.contains("resume")) != 24_999 { panic("a resumption was missed") }
+}
+
 fn main() {
   client.with_server(none, desk => {
     prepare(edit desk)
     perform(edit desk)
+    resume_throughout(edit desk)
     _ = timed(edit desk, "REMOVE 1", "OK")
   })
 }
