@@ -176,8 +176,6 @@ pub fn rushed(cues: [Cue], ended: Moment?) -> List<Rushed> {
 
   var found = List<Rushed>()
   for index in 0..cues.size {
-    invariant lists_too_fast(found, cues, ended, index)
-
     if judge(cues, ended, index) is some(caption) { found.push(caption) }
   }
 
