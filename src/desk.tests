@@ -14,7 +14,7 @@ pub fn Desk.new(speeches: [Str]) -> Desk {
 
 // Returns the reply, or just "ERR word" for a refusal.
 pub fn Desk.send(edit self, line: Str) -> Text {
-  reply = @carry_out(protocol.parse(line)) catch reason { return "ERR {reason.name}" }
+  reply = @carry_out(protocol.parse(line)) catch reason { return "ERR {reason.word()}" }
   reply.trim_end()
 }
 

@@ -4,7 +4,8 @@ import ./matching
 import ./play { Position, Speech }
 import ./rejection { Rejection }
 import ./script
-import ./search { Heard }
+import ./search { Heard, Sounds, Words }
+import ./sounds
 import ./stage { Direction }
 import ./wording { are_words, passages_in, words_in }
 
@@ -66,7 +67,8 @@ fn parse_request(verb: Str, rest: Str) -> Request {
     "REMOVE" => :command(:prepare(:remove(parse_number(rest))))
     "LIST" => :query(:list(parse_optional_number(rest)))
     "GO" => :command(:cue(:go(parse_position(rest))))
-    "FIND" => :query(:find(Heard.of(matching.keys(rest)) else fail Rejection.words))
+    "FIND" => :query(:find(:words(Words.of(matching.keys(rest)) else fail Rejection.words)))
+    "HEAR" => :query(:find(:sounds(Sounds.of(sounds.of_text(rest)) else fail Rejection.sounds)))
     "REPORT" => :query(:report(parse_optional_number(rest)))
     other => {
       request = without_arguments(other) else fail Rejection.unknown

@@ -1,4 +1,4 @@
-// Why a request was refused. The client gets "ERR", the case's name and its explanation.
+// Why a request was refused. The client gets "ERR", its word and its explanation.
 pub table Rejection | explanation: Str {
   login             | "begin with LOGIN and the operator's token"
   unknown           | "there's no such command"
@@ -18,7 +18,13 @@ pub table Rejection | explanation: Str {
   at_end            | "there's no later caption"
   cues_full         | "this performance has had too many cues, so END it and START another"
   words             | "search for between 1 and 20 words"
+  sounds            | "search for between 1 and 100 sounds"
   busy              | "the server is too busy, so try again"
   unsaved           | "the change couldn't be saved, and wasn't made"
   unsure            | "the change may not have been saved, so check before you repeat it"
+}
+
+// Both kinds of search are refused with the same word.
+pub fn Rejection.word(self) -> Str {
+  if self is :sounds { "words" } else { @name }
 }

@@ -6,7 +6,7 @@ import ./report
 import ./script
 import ./stage { Cue, Performance, Stage, Surtitle }
 
-pub fn refusal(reason: Rejection) -> Text { "ERR {reason.name} {reason.explanation}\n" }
+pub fn refusal(reason: Rejection) -> Text { "ERR {reason.word()} {reason.explanation}\n" }
 
 // ## During a performance
 

@@ -1,23 +1,39 @@
 // Finds where in the play some words that were just heard may be.
 import ./captions { Caption }
+import ./hearing { Listener }
 import ./matching { Scanner }
 import ./play { Play, Position, Speech, is_ahead, is_earlier }
 import ./ranking { Match, Shortlist }
+import ./sounds { Sound }
+
+// FIND searches by words, and HEAR by sounds.
+pub type Heard = words(Words) | sounds(Sounds)
 
 // The keys of a few words, as `matching.keys` gives them.
-pub type Heard = List<Text> where 1 <= it.size <= 20
+pub type Words = List<Text> where 1 <= it.size <= 20
 
-// The operator may type what they heard, or what it means, so both languages are searched.
-data Reader { original: Scanner, translation: Scanner, score: Int = 0 }
+pub type Sounds = List<Sound> where 1 <= it.size <= 100
+
+// Words may be what the operator heard, or what it means, so both languages are searched for them.
+type Scorer = by_words(original: Scanner, translation: Scanner) | by_sounds(Listener)
+
+data Reader { scorer: Scorer, score: Int = 0 }
 
 fn Reader.new(heard: Heard) -> Reader {
-  Reader { original: Scanner(heard), translation: Scanner(heard) }
+  match heard {
+    :words(words) => Reader { scorer: :by_words(Scanner(words), Scanner(words)) }
+    :sounds(sounds) => Reader { scorer: :by_sounds(Listener(sounds)) }
+  }
 }
 
 // Moves on to the play's next caption, and scores it.
 fn Reader.read(edit self, caption: Caption) {
-  @score =
-    max(@original.score_next(caption.original.join(" ")), @translation.score_next(caption.text()))
+  spoken = caption.original.join(" ")
+  @score = match edit @scorer {
+    :by_words(original, translation) =>
+      max(original.score_next(spoken), translation.score_next(caption.text()))
+    :by_sounds(listener) => listener.score_next(spoken)
+  }
 }
 
 pub fn find(play: Play, heard: Heard, place: Position?) -> List<Match> {

@@ -142,3 +142,110 @@ test "from every place, a word's repeats are offered as in a plain list, however
     _ = desk.send("NEXT")
   }
 }
+
+// ## By sound
+
+fn choral_ode() -> Desk {
+  chorus =
+    "αἴλινον αἴλινον εἰπέ, // τὸ δ᾽ εὖ νικάτω. | Sing sorrow, sorrow, // but let the good prevail."
+  Desk([
+    chorus,
+    "τῶι πάθει μάθος | We learn by suffering.",
+    chorus,
+    "οἴμοι. | Alas!",
+    "εὐαγγέλου φανέντος | when the good news shines out",
+  ])
+}
+
+// Returns the position, the score and the side of each match.
+fn hear(edit desk: Desk, words: Str) -> Text {
+  reply = desk.send("HEAR {words}")
+  found = reply.lines().filter_map(line => {
+    ["MATCH", position, score, side, ..] = line.words().list() else return none
+    "{position} {score} {side}"
+  })
+
+  expect reply.ends_with("OK matches {found.size}")
+  found.join(", ")
+}
+
+test "HEAR replies as FIND does, in either alphabet and however the words are divided" {
+  var desk = choral_ode()
+  expect desk.send(each("HEAR elinon ipe", "HEAR ΕΛΙΝΟΝ ΙΠΕ", "hear elinonipe")) == """
+    MATCH 1.1 100 ahead αἴλινον αἴλινον εἰπέ, | Sing sorrow, sorrow, //
+    MATCH 3.1 100 ahead αἴλινον αἴλινον εἰπέ, | Sing sorrow, sorrow, //
+    OK matches 2
+    """
+  expect desk.send("FIND elinon ipe") == "OK matches 0"
+}
+
+test "HEAR finds the original by its modern sounds, and doesn't search the translation" {
+  (words, found) = each(
+    ("evangelou fanendos", "5.1 100 ahead"),
+    ("to pathi mathos", "2.1 100 ahead"),
+    ("pathi math", "2.1 100 ahead"),
+    ("we learn by suffering", ""),
+    ("to def nikato", "1.2 100 ahead, 3.2 100 ahead, 2.1 81 ahead"),
+    ("το δε ευ νικάτω", "1.2 100 ahead, 3.2 100 ahead, 2.1 81 ahead"),
+  )
+  var desk = choral_ode()
+  expect hear(edit desk, words) == found
+}
+
+test "HEAR allows for slips, down to a score of 70" {
+  (words, found) = each(
+    ("pathei mathos", "2.1 90 ahead"),
+    ("ailinon eipe", "1.1 72 ahead, 3.1 72 ahead"),
+    ("fanendo ara", "5.1 70 ahead"),
+    ("fanendo aram", ""),
+    ("mathosa", "2.1 83 ahead"),
+  )
+  var desk = choral_ode()
+  expect hear(edit desk, words) == found
+}
+
+test "sounds run on across a pause or a speech's end" {
+  var desk = choral_ode()
+  for line in ["START", "GO 5"] { _ = desk.send(line) }
+  expect hear(edit desk, "ipe to def") == "3.2 100 behind, 1.2 100 behind"
+  expect hear(edit desk, "nikato imi") == "4.1 100 behind"
+}
+
+test "HEAR searches the play as it now stands" {
+  var desk = choral_ode()
+  expect hear(edit desk, "imi") == "4.1 100 ahead"
+
+  _ = desk.send("REMOVE 2")
+  expect hear(edit desk, "imi") == "3.1 100 ahead"
+  expect hear(edit desk, "pathi mathos") == ""
+
+  for line in ["REPLACE 3 ἰὼ μοί | Oh!", "INSERT 1 οἴμοι | Alas!"] { _ = desk.send(line) }
+  expect hear(edit desk, "imi") == "1.1 100 ahead"
+}
+
+test "HEAR takes 1 to 100 sounds, in any number of words" {
+  var desk = choral_ode()
+  expect desk.send("HEAR{each("", " ...", " {"la ".repeat(50)}l", " {"ξ".repeat(51)}")}")
+    == "ERR words"
+  expect desk.send("HEAR {each("la ".repeat(50), "ll aa ".repeat(50), "ξ".repeat(50), "ψ")}")
+    == "OK matches 0"
+  expect hear(edit desk, "θ") == "2.1 100 ahead"
+}
+
+test "one slip in the longest search is enough to score under 100" {
+  var desk = Desk(["{"λα".repeat(50)} | a"])
+  expect hear(edit desk, "la".repeat(50)) == "1.1 100 ahead"
+  expect hear(edit desk, "{"la".repeat(25)}ma{"la".repeat(24)}") == "1.1 99 ahead"
+}
+
+test "from every place, HEAR offers the eight nearest of a line's repeats, those ahead first" {
+  var desk = Desk(List.filled(12, "οἴμοι τάλας | Alas!"[..]))
+  _ = desk.send("START")
+  for place in 1..=12 {
+    _ = desk.send("NEXT")
+    ahead = List.filled_by(12 - place, i => "{place + 1 + i}.1 100 ahead")
+    behind = List.filled_by(place - 1, i => "{place - 1 - i}.1 100 behind")
+    expected = ahead + ["{place}.1 100 here"] + behind
+    expect hear(edit desk, "imi talas") == expected.first_items(8).join(", ")
+  }
+}
