@@ -178,6 +178,95 @@ test "searching never changes what the audience sees, even while another desk cu
   })
 }
 
+// Enters a play whose first and third speeches are the same.
+fn add_choral_ode() {
+  chorus =
+    "αἴλινον αἴλινον εἰπέ, // τὸ δ᾽ εὖ νικάτω. | Sing sorrow, sorrow, // but let the good prevail."
+  for speech in [
+    chorus,
+    "τῶι πάθει μάθος | We learn by suffering.",
+    chorus,
+    "οἴμοι. | Alas!",
+    "εὐαγγέλου φανέντος | when the good news shines out",
+  ] {
+    expect send("desk", "ADD {speech}").contains("OK speech")
+  }
+}
+
+test "HEAR changes neither the screen nor the record, even while another desk cues" {
+  with_server(() => {
+    add_choral_ode()
+    for line in ["START", "GO 1.1"] { _ = send("desk", line) }
+    for connection in ["projector", "prompter"] { log_in(connection) }
+    expect send("projector", "WATCH") == "SHOW 1.1 Sing sorrow, sorrow,"
+    (status, report) = (send("desk", "STATUS"), send("desk", "REPORT"))
+
+    expect send("desk", "HEAR elinon ipe") == """
+      MATCH 3.1 100 ahead αἴλινον αἴλινον εἰπέ, | Sing sorrow, sorrow, //
+      MATCH 1.1 100 here αἴλινον αἴλινον εἰπέ, | Sing sorrow, sorrow, //
+      OK matches 2
+      """
+    for words in ["", "NEXT", "imi\rNEXT"] { _ = send("desk", "HEAR {words}") }
+    expect send("desk", "STATUS") == status and send("desk", "REPORT") == report
+    expect projected() == ""
+
+    (found, _) = simulate(
+      only: [],
+      () => tasks.all(() => send("prompter", "HEAR imi"), () => send("desk", "NEXT")),
+    )
+    expect found == "MATCH 4.1 100 ahead οἴμοι. | Alas!\nOK matches 1"
+    expect projected() == "SHOW 1.2 but let the good prevail.\n"
+  })
+}
+
+test "HEAR searches the edited play, before and after a restart" {
+  with_server(() => {
+    add_choral_ode()
+    expect send("desk", "REMOVE 2") == "OK"
+    found = "MATCH 3.1 100 ahead οἴμοι. | Alas!\nOK matches 1"
+    expect send("desk", "HEAR imi") == found
+    expect send("desk", "HEAR pathi mathos") == "OK matches 0"
+
+    power_loss()
+    start([])
+    log_in("later")
+    expect send("later", "HEAR imi") == found
+    expect send("later", "HEAR pathi mathos") == "OK matches 0"
+  })
+}
+
+test "HEAR sees the play before an edit or after it, and never halfway" {
+  with_server(() => {
+    add_choral_ode()
+    log_in("prompter")
+    (found, _) = simulate(
+      only: [],
+      () => tasks.all(() => send("prompter", "HEAR imi"), () => send("desk", "REMOVE 2")),
+    )
+    expect [3, 4].any(n => found == "MATCH {n}.1 100 ahead οἴμοι. | Alas!\nOK matches 1")
+  })
+}
+
+test "a search doesn't wait for a slow save" {
+  search = each("FIND γ", "HEAR g")
+  with_server(() => {
+    start_performance()
+    log_in("prompter")
+
+    set_disk_fault(:slow(3s))
+    expect write_bytes("desk", "NEXT\n", 1s).bytes() == ""
+    expect write_bytes("prompter", "{search}\n", 1s).bytes()
+      == "MATCH 1.3 100 ahead γ | c\nOK matches 1\n"
+  })
+}
+
+test "a search is refused in terms of words or of sounds" {
+  with_server(() => {
+    expect send("desk", "FIND") == "ERR words search for between 1 and 20 words"
+    expect send("desk", "HEAR") == "ERR words search for between 1 and 100 sounds"
+  })
+}
+
 test "after a power failure, the performance goes on from the same caption, and is reported whole" {
   with_server(() => {
     start_performance()
@@ -427,7 +516,7 @@ test "a cue that can't be saved isn't shown, and can be sent again" {
 
     set_disk_fault(:full)
     expect refusal_of("NEXT") == "unsaved"
-    expect send("desk", "FIND β").ends_with("OK matches 1")
+    for search in ["FIND β", "HEAR v"] { expect send("desk", search).ends_with("OK matches 1") }
     expect first_line(send("desk", "STATUS")) == "BLANK"
     expect projected() == ""
 

@@ -7,10 +7,14 @@ import server/listener
 const token = "a-token-for-this-script"
 
 // Runs `session` on a new server, logged in. `memory` is the server's limit, such as "64M".
-pub fn with_server<E>(memory: Setting?, session: fn(edit listener.Connection) fails E) {
+pub fn with_server<E>(
+  memory: Setting?,
+  session: fn(edit listener.Connection) fails E,
+  folder: Str = "data",
+) {
   program = Env.get("PROGRAM") else panic("PROGRAM isn't set")
   port = settings.port("PORT") else panic("PORT isn't set")
-  command = exec.any_program(program, ["--listen", "127.0.0.1:{port}"])
+  command = exec.any_program(program, ["--listen", "127.0.0.1:{port}", "--data", folder])
   var options = exec.Start {
     output: :pipe,
     error: :inherit,

@@ -38,6 +38,10 @@ fn perform(edit desk: listener.Connection) {
   matches = ask(edit desk, "FIND a", "OK matches 8")
   if not matches[0].starts_with("MATCH 2.1 100 ahead") { panic("the nearest ahead didn't win") }
 
+  // The rest of the play is one long a, which begins in 2.1.
+  heard = ask(edit desk, "HEAR ava", "OK matches 1")
+  if not heard[0].starts_with("MATCH 2.1 100 ahead") { panic("the wrong caption was heard") }
+
   _ = ask(edit desk, "END", "OK preparing")
 }
 

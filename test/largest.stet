@@ -34,6 +34,8 @@ fn perform(edit desk: listener.Connection) {
   matches = timed(edit desk, "FIND {"a ".repeat(20)}", "OK matches 8")
   if not matches[0].starts_with("MATCH 30.9 100 ahead") { panic("the nearest ahead didn't win") }
 
+  _ = timed(edit desk, "HEAR {"la ".repeat(50)}", "OK matches 0")
+
   for cue in 2..50_000 {
     _ = ask(edit desk, "GO {100 + cue % 2 * 2}", "OK performance 1")
   }
@@ -58,6 +60,20 @@ fn resume_throughout(edit desk: listener.Connection) {
   if report.count(line => line.contains("resume")) != 24_999 { panic("a resumption was missed") }
 }
 
+// The play above is one long sound. In this one each letter is two, which gives HEAR the most to
+// do.
+fn hear_the_most_sounds(edit desk: listener.Connection) {
+  speech = "{"x".repeat(397)}|a"
+  for _ in 0..5_000 { _ = ask(edit desk, "ADD {speech}", "OK speech") }
+  _ = ask(edit desk, "REPLACE 5000 x{speech}", "ERR play_full")
+  for request in ["START", "GO 30"] { _ = ask(edit desk, request, "OK performance 1") }
+
+  _ = timed(edit desk, "FIND τοσον περ ευφρων", "OK matches 0")
+  _ = timed(edit desk, "HEAR toson per efron", "OK matches 0")
+  matches = timed(edit desk, "HEAR {"ks ".repeat(50)}", "OK matches 8")
+  if not matches[0].starts_with("MATCH 31.1 100 ahead") { panic("the nearest ahead didn't win") }
+}
+
 fn main() {
   client.with_server(none, desk => {
     prepare(edit desk)
@@ -65,4 +81,6 @@ fn main() {
     resume_throughout(edit desk)
     _ = timed(edit desk, "REMOVE 1", "OK")
   })
+
+  client.with_server(none, desk => hear_the_most_sounds(edit desk), folder: "most-sounds")
 }

@@ -44,7 +44,10 @@ fn try_everything(edit desk: listener.Connection, edit speeches: Int) {
     for request in ["NEXT", "GO 2", "BACK", "BLANK", "END"] { _ = ask(edit desk, request, "OK") }
   }
 
-  for request in ["LIST", "FIND a", "REPORT"] { _ = is_done(ending_of(edit desk, request)) }
+  for request in ["LIST", "FIND a", "HEAR a", "REPORT"] {
+    _ = is_done(ending_of(edit desk, request))
+  }
+
   _ = ask(edit desk, "STATUS", "OK preparing")
 }
 
