@@ -27,8 +27,11 @@ pub fn parse_login(line: [u8]) -> Str? {
 pub fn is_watch(line: [u8]) -> Bool { line.trim().equals_no_case_ascii("WATCH") }
 
 pub fn parse(line: [u8]) -> Request {
-  // A line that begins with FIND, in either case, is a search or is refused.
+  // A line that begins with FIND or HEAR, in either case, is a search or is refused.
   claim if succeeds and leading_word(line).upper_ascii() == "FIND" { result is :query(:find(_)) }
+  claim if succeeds and leading_word(line).upper_ascii() == "HEAR" {
+    result is :query(:find(:sounds(_)))
+  }
 
   // A speech is read from all of the line after the command, and after its number if it has one.
   claim if succeeds and result is :command(:prepare(change)) {
@@ -53,6 +56,15 @@ pub fn parse(line: [u8]) -> Request {
 fn parse_request(verb: Str, rest: Str) -> Request {
   // Whatever words follow FIND, they're never taken for a command.
   claim if succeeds and verb == "FIND" { result is :query(_) }
+
+  // HEAR keeps nothing of a spelling but its sounds, so its reply can depend on nothing else.
+  claim if verb == "HEAR" {
+    if 1 <= sounds.of_text(rest).size <= 100 {
+      succeeds and result is :query(:find(:sounds(typed))) and typed == sounds.of_text(rest)
+    } else {
+      fails Rejection.sounds
+    }
+  }
 
   match verb {
     "ADD" => :command(:prepare(:add(parse_speech(rest))))

@@ -22,7 +22,7 @@ data Reader { scorer: Scorer, score: Int = 0 }
 fn Reader.new(heard: Heard) -> Reader {
   match heard {
     :words(words) => Reader { scorer: :by_words(Scanner(words), Scanner(words)) }
-    :sounds(sounds) => Reader { scorer: :by_sounds(Listener(sounds)) }
+    :sounds(typed) => Reader { scorer: :by_sounds(Listener(typed)) }
   }
 }
 
@@ -78,11 +78,18 @@ pub fn find(play: Play, heard: Heard, place: Position?) -> List<Match> {
 // Whether these are the best of the whole play's matches, in order.
 pub spec fn are_best(offers: [Match], play: Play, heard: Heard, place: Position?) -> Bool {
   offers.size <= 8
+    and every position: Position {
+      if play.has(position) { is_scored(position, play, heard) }
+    }
     and every offer in offers { is_match(offer, play, heard) }
     and ranking.is_in_order(offers, place)
     and every found: Match {
       if is_match(found, play, heard) { ranking.is_offered_or_beaten(found, offers, place) }
     }
+}
+
+spec fn is_scored(position: Position, play: Play, heard: Heard) -> Bool {
+  reader_after(play, heard, position.speech, position.caption) is not none
 }
 
 // A caption matches if it gets a score when the play is read from its start.
@@ -124,6 +131,77 @@ fn having_read(take reader: Reader, caption: Caption) -> Reader? {
   reader
 }
 
+// ## What HEAR has to find
+
+// It gives 100 to just the captions where the sounds end, and leaves one of those out only if it
+// offers eight others.
+pub proof fn hears_exact_matches(offers: [Match], play: Play, typed: Sounds, place: Position?) {
+  require play.has_no_gaps(), are_best(offers, play, :sounds(typed), place)
+  claim every offer in offers { (offer.score == 100) == ends_in(offer.position, play, typed) }
+  claim every position: Position {
+    if play.has(position) and ends_in(position, play, typed) {
+      offers.has(Match { position, score: 100 })
+        or (offers.size == 8 and every offer in offers { offer.score == 100 })
+    }
+  }
+
+  prove every position: Position {
+    if play.has(position) {
+      is_heard_exactly(play, typed, position.speech, position.caption)
+    }
+  } by {
+    listens_from_start(play, typed, position.speech, position.caption)
+  }
+}
+
+// Whether the typed sounds come in a row in the original, and end in the caption at this position.
+spec fn ends_in(position: Position, play: Play, typed: Sounds) -> Bool {
+  Position { speech, caption } = position
+  earlier = sounds_through(play, speech, caption - 1)
+  hearing.ends_after(typed, sounds_through(play, speech, caption), earlier.size)
+}
+
+// The sounds of all the earlier speeches, and of `count` captions of this one.
+spec fn sounds_through(play: Play, speech: Int, count: Int) -> [Sound] {
+  decreases (max(speech, 0), max(count, 0))
+
+  if count > 0 {
+    earlier = sounds_through(play, speech, count - 1)
+    caption = captions_of(play, speech).get(count - 1) else return earlier
+    return earlier + (sounds_of(caption, earlier.last()) else [])
+  }
+
+  if speech <= 1 { return [] }
+  sounds_through(play, speech - 1, captions_of(play, speech - 1).size)
+}
+
+fn sounds_of(caption: Caption, previous: Sound?) -> List<Sound>? {
+  sounds.of_text(caption.original.join(" "), previous)
+}
+
+spec fn is_heard_exactly(play: Play, typed: Sounds, speech: Int, count: Int) -> Bool {
+  reader = reader_after(play, :sounds(typed), speech, count) else return true
+  reader.scorer is :by_sounds(listener)
+    and listener.heard == typed
+    and listener.played == sounds_through(play, speech, count)
+    and reader.score <= 100
+    and if count > 0 {
+      (reader.score == 100) == ends_in(Position { speech, caption: count }, play, typed)
+    }
+}
+
+proof fn listens_from_start(play: Play, typed: Sounds, speech: Int, count: Int) {
+  require 0 <= count <= captions_of(play, speech).size
+  claim is_heard_exactly(play, typed, speech, count)
+  decreases (max(speech, 0), max(count, 0))
+
+  if count > 0 {
+    listens_from_start(play, typed, speech, count - 1)
+  } else if speech > 1 {
+    listens_from_start(play, typed, speech - 1, captions_of(play, speech - 1).size)
+  }
+}
+
 // ## How far a search has got
 
 // Whether it has read the earlier speeches and `count` captions of this one, and seen their
@@ -137,9 +215,16 @@ spec fn has_read(
   count: Int,
 ) -> Bool {
   if not play.has_no_gaps() { return true }
-  reader_after(play, heard, speech, count) == reader and every found: Match {
-    seen.has(found) == (is_match(found, play, heard) and is_through(found.position, speech, count))
-  }
+  reader_after(play, heard, speech, count) == reader
+    and every position: Position {
+      if play.has(position) and is_through(position, speech, count) {
+        is_scored(position, play, heard)
+      }
+    }
+    and every found: Match {
+      seen.has(found)
+        == (is_match(found, play, heard) and is_through(found.position, speech, count))
+    }
 }
 
 spec fn is_through(position: Position, speech: Int, caption: Int) -> Bool {

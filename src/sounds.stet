@@ -19,6 +19,11 @@ pub fn of_text(text: Str, previous: Sound? = none) -> List<Sound> {
   found
 }
 
+// Texts with the same keys sound alike, so `matching.accents_are_ignored` holds of sounds too.
+pub proof fn only_keys_are_heard(a: Str, b: Str, previous: Sound?) {
+  claim if matching.keys(a) == matching.keys(b) { of_text(a, previous) == of_text(b, previous) }
+}
+
 fn of_word(letters: [Char]) -> List<Sound> {
   var found = List<Sound>(), at = 0
   while at < letters.size {
