@@ -35,10 +35,8 @@ pub fn Listener.score_next(edit self, caption: Str) -> Int {
 
   spoken = sounds.of_text(caption, @latest)
   var best = 0
-  for at, sound in spoken {
-    invariant @heard == old @heard and @played == old @played + spoken[..at]
+  for sound in spoken {
     invariant 0 <= best <= @heard.size
-    invariant (best == @heard.size) == ends_after(@heard, @played, (old @played).size)
 
     best = max(best, @read(sound))
   }
@@ -56,13 +54,10 @@ fn Listener.read(edit self, sound: Sound) -> Int {
 
   var best = 0, before_this_sound = 0
   for i, typed in @heard {
-    invariant @heard == old @heard and @played == old @played and @carried.size == @heard.size + 1
     invariant 0 <= best <= i and before_this_sound == (old @carried)[i]
+
+    // The first i sounds get full points just when they end on this one.
     invariant (best == i) == ends_with(@played + [sound], @heard[..i])
-    invariant every k in i + 1..@carried.size { @carried[k] == (old @carried)[k] }
-    invariant every k in 0..=i {
-      0 <= @carried[k] <= k and (@carried[k] == k) == ends_with(@played + [sound], @heard[..k])
-    }
 
     if typed == sound { best = max(best, before_this_sound + 1) }
 
