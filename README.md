@@ -11,7 +11,7 @@ The data folder holds one play and the record of its performances. After a resta
 
 Three things can catch an operator out:
 - **A full disk freezes the screen.** A cue that can't be saved is refused, even `BLANK`. Check that there's room before the show.
-- **Enter a long speech a sentence or two at a time,** each with its own `ADD`. The two languages are paired only at a speech's pauses, so in a long passage `FIND` can be several captions out.
+- **Enter a long speech a sentence or two at a time,** each with its own `ADD`. The two languages are paired only at a speech's pauses, so in a long passage a search can be several captions out.
 - **A projector has to keep its input open after `WATCH`.** Once it closes its sending side, the server takes it to have gone, and closes the connection.
 
 ## A short evening
@@ -44,6 +44,9 @@ The operator types the lines that begin with `>`.
     COMING 1.2 αἴσιον ἀνδρῶν ἐκτελέων | which sent strong men out on their road.
     OK performance 1
     > FIND ευφρων α καλα
+    MATCH 3.1 100 ahead τόσον περ εὔφρων ἁ καλά | So kind is the lovely goddess.
+    OK matches 1
+    > HEAR toson per efron
     MATCH 3.1 100 ahead τόσον περ εὔφρων ἁ καλά | So kind is the lovely goddess.
     OK matches 1
     > GO 3.1
@@ -88,6 +91,7 @@ A request is one line of UTF-8, and its command may be in either case. A reply i
 | `END` | Clears the screen, and returns to preparation. |
 | **At any time** | |
 | `FIND words` | Lists the eight likeliest positions, each with a score out of 100. |
+| `HEAR words` | The same, but by how the original sounds. |
 | `STATUS` | Says what the audience sees (`SHOW` or `BLANK`), and what's `COMING`. |
 | `LIST`, `LIST n` | Lists the captions of the play, or of one speech. |
 | `REPORT`, `REPORT n` | Reports on the latest performance, or on number n. |
@@ -99,14 +103,53 @@ In a report, each `PATH` line is a run of consecutive captions, with the time si
 
 A `FAST` line is a caption that had under a second, or under 60 ms a character. A showing and its resumptions are added up, without the blanks, and get one line, with the time at which the first began. A repeat is judged by itself. A caption isn't judged while it's on the screen, and while it's blanked it's judged on its time so far.
 
-A caption has up to 60 characters. The limits are 64 KiB in a line, 5,000 speeches and 2 MB in a play, 20 words in a search, and 50,000 cues in a performance.
+A caption has up to 60 characters. The limits are 64 KiB in a line, 5,000 speeches and 2 MB in a play, 20 words in a `FIND`, 100 sounds in a `HEAR`, and 50,000 cues in a performance.
+
+## Searching by sound
+
+Use `FIND` when you know the edition's spelling, or what the line means. Use `HEAR` when you only know how it sounded. Type that in Greek or Latin letters, and divide the words anywhere or not at all. `HEAR` searches only the original. In the play above, before `START`:
+
+    > HEAR elinonipe
+    MATCH 2.1 100 ahead αἴλινον αἴλινον εἰπέ, | Sing sorrow, sorrow, //
+    MATCH 4.1 100 ahead αἴλινον αἴλινον εἰπέ, | Sing sorrow, sorrow, //
+    OK matches 2
+    > HEAR ailinon eipe
+    MATCH 2.1 72 ahead αἴλινον αἴλινον εἰπέ, | Sing sorrow, sorrow, //
+    MATCH 4.1 72 ahead αἴλινον αἴλινον εἰπέ, | Sing sorrow, sorrow, //
+    OK matches 2
+
+**The sounds are modern Greek's,** so a classical transliteration such as `ailinon eipe` costs slips.
+
+What you type and the original are read alike, without case, accents, breathings, iota subscripts or diaereses. Each word is read from the left, taking a pair of letters if it's listed here, and otherwise one. A pair never spans a space or punctuation.
+
+| Sound | Spellings |
+|-|-|
+| a | α a |
+| e | ε αι e |
+| i | η ι υ ει οι υι i j y |
+| o | ο ω ωι o w |
+| u | ου u ou |
+| f | β φ f v ph |
+| p | π p b |
+| t | τ δ t d dh |
+| k | κ γ k g c q gh |
+| s | σ ς ζ s z |
+| th | θ th |
+| h | χ h ch kh |
+| l, m, n, r | λ l, μ m, ν n, ρ r |
+
+These make two sounds: αυ is a-f, ευ is e-f, ηυ is i-f, γγ and γκ are n-k, ξ and x are k-s, and ψ is p-s. Any other letter or digit is a sound of its own. The sounds then run together across words, pauses, captions and speeches. The same sound several times in a row counts once, and belongs to the caption where it began.
+
+A *slip* is one sound added, dropped or changed. A caption is scored by the fewest slips that turn all your sounds into an unbroken stretch of the play's. The stretch may begin anywhere, but has to end in that caption, on one of your sounds left unchanged. For n sounds, the score is 100 × (n − slips) ÷ n, rounded down, and a caption under 70 isn't offered.
 
 ## What's proved
 
-- **Searching never changes the screen.** A line that begins with `FIND` is taken as a search or refused, and answering a search never changes the database, where the screen is kept.
+- **Searching never changes the screen.** A line that begins with `FIND` or `HEAR` is taken as a search or refused, and answering a search never changes the database, where the screen is kept.
 - **Captions keep the translation.** Read in turn, the texts of a speech's captions have just the words that the operator typed after the `|`, in order. None runs past a `//`, is empty or has over 60 characters. Sharing out the original, and saving the speech under the number that was typed, are only tested.
-- **Between equally good matches, the nearest one ahead wins.** `FIND` scores every caption of the play, and offers the best eight as seen from the stage's place. Better matches come first, none comes twice, and none is left out in favor of a worse one. The scores themselves are only tested.
-- **Accents don't change the words that a search compares.** Two texts that differ only in their combining marks, once decomposed, give the same words. Strokes as in `ł`, accents that are characters of their own, and that the scores depend on nothing but those words are only tested.
+- **Between equally good matches, the nearest one ahead wins.** `FIND` and `HEAR` each score every caption of the play, and offer the best eight as seen from the stage's place. Better matches come first, none comes twice, and none is left out in favor of a worse one. The scores themselves are only tested, apart from `HEAR`'s 100.
+- **`HEAR` scores a caption 100 exactly when the typed sounds come in a row in the original and end in it.** Such a caption is left out only for eight others that score 100. Reading letters as sounds, which includes counting a repeated sound once, is only tested.
+- **Two spellings with the same sounds get the same reply.** `HEAR` keeps nothing of its words but their sounds, and takes them exactly when there are 1 to 100.
+- **Accents don't change the words that a search compares.** Two texts that differ only in their combining marks, once decomposed, give the same words, and so the same sounds. Strokes as in `ł`, accents that are characters of their own, and that `FIND`'s scores depend on nothing but those words are only tested.
 - **Cues land where they should.** `NEXT` and `BACK` pass over no caption, `GO` shows the one that it names, `BLANK` keeps the place, and `BACK` then restores the caption. During a performance, the stage refuses a cue only if there's no such caption or it has had 50,000, and then nothing changes.
 - **The screen is blank, or holds the play's caption at its position.** A projector is sent nothing but that screen. That it's sent each change is only tested.
 - **The record tells what was on the screen.** Each change of the screen adds one cue, or the performance's end. No other cue is added, none is changed or removed, and during a performance the screen always agrees with the last one. Each cue, start and end gets the time that the machine's clock gave during its own save.
@@ -122,7 +165,7 @@ Two of the rules are also checked on every change, which isn't saved if it break
 
 All the rest, which includes:
 - reading the other commands' names, numbers and positions, and the wording of replies
-- scores (against trying every pairing of words), and where captions break
+- scores (against trying every pairing of words, and every stretch of sounds), the table of sounds, and where captions break
 - several operators at once, and that the recorded times match the screen's when the clock is corrected or a cue waits for a slow save
-- that confirmed edits and cues survive a crash or a power failure, that a check waits for a command that's being saved, and that a projector shows only what was saved
+- that confirmed edits and cues survive a crash or a power failure, that a check waits for a command that's being saved and a search doesn't, and that a projector shows only what was saved
 - on the built server, the largest play, that requests are answered as memory runs short, and that cues and searches go on when the store's memory fills up during a performance. A full disk is only simulated, and there a cue is refused.
