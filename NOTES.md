@@ -17,13 +17,18 @@ None.
 11. A caption is too fast exactly when its time on the screen, with its resumptions, falls short. Blank time never counts as reading time.
 12. Two spellings with the same sounds get the same reply from `HEAR`, whichever alphabet they're in.
 13. `HEAR` scores a caption 100 exactly when the typed sounds come in a row in the original, and end in that caption.
+14. Moving a break never loses, adds or reorders a word, in either language.
+15. Moving a break changes only the two captions beside it, and every caption keeps its position.
 
 ## Other rules
 - A caption has up to 60 characters, and needs 60 ms a character, but at least a second.
-- A caption ends with a sentence or a clause if one is near, and otherwise a passage's captions are about even. A caption never spans two speeches.
+- Until `BREAK` moves its end, a caption ends with a sentence or a clause if one is near, and otherwise a passage's captions are about even. A caption never spans two speeches.
 - Words are never cut, so a translation with a word of over 60 characters is refused. A no-break space holds two words together, and a language without spaces needs some added. Characters are Unicode code points.
 - A pause at either end of a speech, or next to another, is ignored. There's no way to put `|` or `//` in the text itself.
 - A speech is paired only at its pauses. Between them, the original is shared among the captions in proportion to their words. So in 80 lines without a pause, a search may be two to six captions out and still score 100.
+- `BREAK` can't move a break that's at a pause, since a caption would then run past it (rule 2). That's `ERR break`, though naming such a break where it already is succeeds. A speech's last caption has no break to name.
+- `BREAK` shares out the original by the proportion of the whole passage between pauses, and not of the two captions alone. That may leave the second with none of it.
+- `BREAK`'s number of words may have any number of digits, and one that's too large is `ERR break`. A position that's too large for `GO` to read is `ERR args`, as it is there.
 - The caption on the screen isn't "ahead". Between equally good matches, those after it come first, then the caption itself, and then those before it, nearest first. So a search during a chorus puts the chorus's next repeat first.
 - `FIND` compares letters, not sounds. So `τω` doesn't find an edition's `τῶι`, and `ι` typed for a heard `η` or `ει` is a miss. It does take `ł`, `ø`, `œ`, `ß` and the like for `l`, `o`, `oe` and `ss`.
 - `HEAR` takes its letters and words from the same reading as `FIND`. So `ł`, `ø`, `œ` and `ß` aren't sounds of their own, and an accent that's written as a character of its own, such as `΄`, divides a pair as punctuation does. A pair's two letters are in one alphabet.
