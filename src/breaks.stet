@@ -26,6 +26,8 @@ pub fn into_runs(words: [Text]) -> List<List<Text>> {
   runs
 }
 
+pub fn fits(words: [Text]) -> Bool { spaced_width(words) - 1 <= max_width }
+
 // With a space after each word, so that widths add up.
 fn spaced_width(words: [Text]) -> Int { words.sum(word => word.char_count() + 1) }
 

@@ -1,5 +1,6 @@
-// Divides a speech into captions.
+// Divides a speech into captions, and moves the breaks between them.
 import ./breaks { width_of }
+import ./rejection { Rejection }
 import ./script { Passage }
 import ./wording { are_words, decoded, words_in }
 
@@ -51,8 +52,6 @@ pub fn divide(passages: [Passage]) -> List<Caption> {
   captions
 }
 
-// Nothing says which words translate which, so each caption gets the same share of the original's
-// words as it has of the translation's.
 fn divide_passage(number: Size, passage: Passage) -> List<Caption> {
   claim words_of(result) == passage.translation
   claim every caption in result { caption.passage == number }
@@ -61,12 +60,13 @@ fn divide_passage(number: Size, passage: Passage) -> List<Caption> {
   }
 
   runs = breaks.into_runs(passage.translation)
+  whole = WordCounts { original: passage.original.size, translation: passage.translation.size }
   var captions = List<Caption>(), translated = 0, start = 0
   for at, run in runs {
     invariant words_of(captions) == runs[..at].flat_map(done => done)
 
     translated += run.size
-    end = (translated * passage.original.size).ceil_div(passage.translation.size)
+    end = whole.original_for(translated)
     captions.push(Caption {
       passage: number,
       original: passage.original[start..end],
@@ -78,6 +78,61 @@ fn divide_passage(number: Size, passage: Passage) -> List<Caption> {
 
   captions
 }
+
+data WordCounts { original: Int, translation: Int }
+
+// How many of a passage's original words go with its first `translated` words. Nothing says which
+// words translate which, so each caption gets the same share of both languages.
+fn WordCounts.original_for(self, translated: Int) -> Int {
+  (translated * @original).ceil_div(@translation)
+}
+
+// ## Moving a break
+
+// Ends the caption at this index after `count` translated words. The next caption gets the rest.
+pub fn move_break(edit captions: [Caption], at: Int, count: Int) {
+  require 0 <= at < captions.size
+
+  first = captions[at]
+  second = captions.get(at + 1) else fail Rejection.break_last
+  if count == first.translation.size { return }
+  if first.passage != second.passage { fail Rejection.break_pause }
+
+  translation = first.translation + second.translation
+  if not (0 < count < translation.size) { fail Rejection.break_empty }
+  if not (breaks.fits(translation[..count]) and breaks.fits(translation[count..])) {
+    fail Rejection.break_wide
+  }
+
+  // The share is counted from the passage's start, as it was when the speech was divided. The two
+  // captions alone would round differently.
+  whole = word_counts(captions, first.passage)
+  earlier = word_counts(captions[..at], first.passage)
+  cut = whole.original_for(earlier.translation + count) - earlier.original
+
+  original = first.original + second.original
+  passage = first.passage
+  captions[at] = Caption { passage, original: original[..cut], translation: translation[..count] }
+  captions[at + 1] = Caption {
+    passage,
+    original: original[cut..],
+    translation: translation[count..],
+  }
+}
+
+// Counts only the captions that belong to this passage.
+fn word_counts(captions: [Caption], passage: Size) -> WordCounts {
+  var counts = WordCounts { original: 0, translation: 0 }
+  for caption in captions {
+    if caption.passage != passage { continue }
+    counts.original += caption.original.size
+    counts.translation += caption.translation.size
+  }
+
+  counts
+}
+
+// ## Lemmas
 
 // Captions that hold real words read as those words, and are as wide as `divide` took them to be.
 pub proof fn read_as_written(captions: [Caption]) {

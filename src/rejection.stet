@@ -10,6 +10,10 @@ pub table Rejection | explanation: Str {
   empty             | "the original and the translation both need words"
   pauses            | "mark the same pauses in the original and in the translation"
   wide              | "a word of the translation is too wide for a caption"
+  break_last        | "that caption is its speech's last, so no break follows it"
+  break_pause       | "that break is at a dramatic pause, and no caption may run past one"
+  break_empty       | "one of the two captions would have no translated words"
+  break_wide        | "one of the two captions would have over 60 characters"
   play_full         | "the play has no room for this speech"
   performing        | "a performance is running, so END it first"
   preparing         | "no performance is running, so START one first"
@@ -24,7 +28,11 @@ pub table Rejection | explanation: Str {
   unsure            | "the change may not have been saved, so check before you repeat it"
 }
 
-// Both kinds of search are refused with the same word.
+// Some reasons share a word, and differ only in their explanations.
 pub fn Rejection.word(self) -> Str {
-  if self is :sounds { "words" } else { @name }
+  match self {
+    :sounds => "words"
+    :break_last | :break_pause | :break_empty | :break_wide => "break"
+    else => @name
+  }
 }
