@@ -35,6 +35,10 @@ fn prepare(edit play: Play, change: Edit) -> Text {
       play.remove(number)
       "OK\n"
     }
+    :move_break(position, count) => {
+      play.move_break(position, count)
+      replies.one_speech(position.speech, play.speech(position.speech))
+    }
   }
 }
 

@@ -212,6 +212,15 @@ pub fn Play.remove(edit self, number: Int) {
   }
 }
 
+// Ends the caption at this position after `count` translated words. The speech keeps its words, so
+// the play's size doesn't change.
+pub fn Play.move_break(edit self, position: Position, count: Int) {
+  var edited = @speech(position.speech).captions
+  if not (1 <= position.caption <= edited.size) { fail Rejection.missing }
+  captions.move_break(edit edited, position.caption - 1, count)
+  @speeches.put(position.speech, Speech { captions: edited })
+}
+
 spec fn Play.can_renumber(self, from: Int, to: Int) -> Bool {
   @speeches.row(from) is not none and @speeches.row(to) is none
 }

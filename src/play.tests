@@ -60,3 +60,117 @@ test "a play holds 5,000 speeches" {
   var desk = Desk(List.filled(5_000, "a | b"[..]))
   expect desk.send("ADD a | b") == "ERR play_full"
 }
+
+// ## Moving a break
+
+const omen = "κύριός εἰμι θροεῖν ὅδιον κράτος αἴσιον ἀνδρῶν ἐκτελέων | I have the power to tell of the happy omen that sent strong men on their road."
+
+fn rehearsal() -> Desk {
+  Desk([
+    omen,
+    "καὶ νῦν φυλάσσω λαμπάδος τὸ σύμβολον, αὐγὴν πυρὸς φέρουσαν ἐκ Τροίας φάτιν ἁλώσιμόν τε βάξιν. | And now I watch for the sign of the torch, the gleam of fire that brings word from Troy, and news of its fall.",
+    "οἴμοι. | Alas!",
+  ])
+}
+
+test "BREAK ends a caption after that many words, and naming the same break changes nothing" {
+  var desk = rehearsal()
+  for line in ["BREAK 1.1 10", "break 1 10", " Break\t01.1  010 ", "LIST 1"] {
+    expect desk.send(line) == """
+      CAPTION 1.1 κύριός εἰμι θροεῖν ὅδιον κράτος | I have the power to tell of the happy omen
+      CAPTION 1.2 αἴσιον ἀνδρῶν ἐκτελέων | that sent strong men on their road.
+      OK speech 1
+      """
+  }
+}
+
+test "a break moves the other way too, and can be put back" {
+  var desk = rehearsal()
+  entered = desk.send("LIST 2")
+  expect desk.send("BREAK 2.2 4") == """
+    CAPTION 2.1 καὶ νῦν φυλάσσω λαμπάδος τὸ σύμβολον, αὐγὴν | And now I watch for the sign of the torch,
+    CAPTION 2.2 πυρὸς φέρουσαν | the gleam of fire
+    CAPTION 2.3 ἐκ Τροίας φάτιν ἁλώσιμόν τε βάξιν. | that brings word from Troy, and news of its fall.
+    OK speech 2
+    """
+  expect desk.send("BREAK 2.2 9") == entered
+}
+
+test "searches follow the words across a moved break" {
+  var desk = rehearsal()
+  search = each("FIND gleam", "HEAR avgin piros")
+  expect desk.send(search).lines() is [before, "OK matches 1"]
+    and before.starts_with("MATCH 2.2 100 ")
+  expect desk.send("BREAK 2.1 14") == """
+    CAPTION 2.1 καὶ νῦν φυλάσσω λαμπάδος τὸ σύμβολον, αὐγὴν πυρὸς φέρουσαν | And now I watch for the sign of the torch, the gleam of fire
+    CAPTION 2.2 ἐκ Τροίας φάτιν | that brings word from Troy,
+    CAPTION 2.3 ἁλώσιμόν τε βάξιν. | and news of its fall.
+    OK speech 2
+    """
+  expect desk.send(search).lines() is [after, "OK matches 1"]
+    and after.starts_with("MATCH 2.1 100 ")
+}
+
+test "a BREAK that's refused gets the first reason that applies, and changes nothing" {
+  huge = "9".repeat(30)
+  refusals: List<(Text, List<Text>)> = [
+    (
+      "args",
+      ["1.1", "1.1 -1", "1.1 10 2", "", "1.1 +10", "1. 10", "1.1.1 10", "4.1 x", "{huge} 1"],
+    ),
+    ("missing", ["1.3 1", "4.1 1", "0 1", "1.0 1", "1.3 0", "1.{Int.max_value()} 1", "4.1 {huge}"]),
+    ("break", ["2.1 15", "2.2 1", "2.2 0", "2.2 14", "2.2 99", "2.3 2", "3.1 1", "1.1 {huge}"]),
+  ]
+
+  var desk = rehearsal()
+  is_performing = each(false, true)
+  if is_performing { _ = desk.send("START") }
+  entered = desk.send("LIST")
+  for (word, arguments) in refusals {
+    expected = if is_performing and word != "args" { "ERR performing" } else { "ERR {word}" }
+    for typed in arguments {
+      expect desk.send("BREAK {typed}") == expected
+      expect desk.send("LIST") == entered
+    }
+  }
+}
+
+test "BREAK works between pauses, and moves no word past one" {
+  long = "o".repeat(40)
+  var desk = Desk(["α β γ // δ ε ζ // η | a // {long} b. {long} // c d"])
+  expect desk.send(each("BREAK 1.1 2", "BREAK 1.3 2")) == "ERR break"
+  expect desk.send("BREAK 1.2 1") == """
+    CAPTION 1.1 α β γ | a //
+    CAPTION 1.2 δ | {long}
+    CAPTION 1.3 ε ζ | b. {long} //
+    CAPTION 1.4 η | c d
+    OK speech 1
+    """
+}
+
+test "a report keeps the captions that were shown before a break was moved" {
+  var desk = rehearsal()
+  for line in ["START", "NEXT"] { _ = desk.send(line) }
+  desk.now += 1s
+  _ = desk.send("END")
+  report = desk.send("REPORT")
+  expect report.contains(
+    "FAST 0:00 1.1 shown 1000ms needed 2220ms I have the power to tell of the happy\n"
+  )
+  expect desk.send("BREAK 1.1 10").ends_with("OK speech 1")
+  expect desk.send("REPORT") == report
+}
+
+test "a moved break stays when its speech is renumbered, but not when it's replaced" {
+  var desk = rehearsal()
+  for line in ["BREAK 1.1 10", "INSERT 1 ἰώ | Oh!"] { _ = desk.send(line) }
+  expect desk.send("LIST 2").contains(" omen\nCAPTION 2.2 ")
+  expect desk.send("REPLACE 2 {omen}").contains(" happy\nCAPTION 2.2 ")
+}
+
+test "a break can be moved in a play that has reached its size" {
+  var desk = rehearsal()
+  desk.state.play.bytes = max_bytes
+  expect desk.send("BREAK 1.1 10").ends_with("OK speech 1")
+  expect desk.state.play.bytes == max_bytes
+}

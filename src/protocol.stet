@@ -15,7 +15,12 @@ pub type Request = query(Query) | command(Command)
 pub type Query = list(speech: Int?) | status | find(Heard) | report(performance: Int?)
 pub type Command = prepare(Edit) | start | cue(Direction) | end
 
-pub type Edit = add(Speech) | insert(Int, Speech) | replace(Int, Speech) | remove(Int)
+pub type Edit =
+  | add(Speech)
+  | insert(Int, Speech)
+  | replace(Int, Speech)
+  | remove(Int)
+  | move_break(Position, count: Int)
 
 // Returns the token of a connection's first line, which has to be `LOGIN token`.
 pub fn parse_login(line: [u8]) -> Str? {
@@ -38,7 +43,7 @@ pub fn parse(line: [u8]) -> Request {
     match change {
       :add(speech) => is_captioned(speech, after_word(line))
       :insert(_, speech) | :replace(_, speech) => is_captioned(speech, after_word(after_word(line)))
-      :remove(_) => true
+      :remove(_) | :move_break(_, _) => true
     }
   }
 
@@ -77,6 +82,10 @@ fn parse_request(verb: Str, rest: Str) -> Request {
       :command(:prepare(:replace(parse_number(number), parse_speech(speech))))
     }
     "REMOVE" => :command(:prepare(:remove(parse_number(rest))))
+    "BREAK" => {
+      (position, count) = first_word(rest)
+      :command(:prepare(:move_break(parse_position(position), parse_count(count))))
+    }
     "LIST" => :query(:list(parse_optional_number(rest)))
     "GO" => :command(:cue(:go(parse_position(rest))))
     "FIND" => :query(:find(:words(Words.of(matching.keys(rest)) else fail Rejection.words)))
@@ -123,6 +132,9 @@ fn parse_number(text: Str) -> Int { text.parse_digits(10) else fail Rejection.ar
 fn parse_optional_number(text: Str) -> Int? {
   if text.is_empty() { none } else { parse_number(text) }
 }
+
+// However many digits a count has, it's still a number, and is refused later as too many words.
+fn parse_count(text: Str) -> Int { text.bytes.parse_size_clamped() else fail Rejection.args }
 
 // A speech's number alone stands for its first caption.
 fn parse_position(text: Str) -> Position {
