@@ -445,6 +445,97 @@ test "whatever fails, an edit renumbers every speech or none, and a confirmed on
   })
 }
 
+// Enters a speech whose first caption has nine words, and ends with "happy".
+fn add_omen() {
+  original = "κύριός εἰμι θροεῖν ὅδιον κράτος αἴσιον ἀνδρῶν ἐκτελέων"
+  translation = "I have the power to tell of the happy omen that sent strong men on their road."
+  expect send("desk", "ADD {original} | {translation}").contains("OK speech")
+}
+
+test "a moved break survives a power failure, and is what the audience sees" {
+  with_server(() => {
+    add_omen()
+    moved = send("desk", "BREAK 1.1 10")
+
+    power_loss()
+    start([])
+    for connection in ["later", "projector"] { log_in(connection) }
+    expect send("later", "LIST 1") == moved
+
+    expect send("projector", "WATCH") == "BLANK"
+    _ = send("later", "START")
+    screen = "SHOW 1.1 I have the power to tell of the happy omen"
+    expect first_line(send("later", "NEXT")) == screen
+    for line in ["BREAK 1.1 9", "BREAK 4.1 1"] {
+      expect send("later", line).starts_with("ERR performing")
+    }
+
+    expect projected() == "{screen}\n"
+  })
+}
+
+test "a break that can't be moved is refused with the reason" {
+  with_server(() => {
+    add_omen()
+    _ = send("desk", "ADD α // β | a b // c")
+    for (line, reason) in [
+      ("BREAK 1.2 1", "that caption is its speech's last, so no break follows it"),
+      ("BREAK 2.1 1", "that break is at a dramatic pause, and no caption may run past one"),
+      ("BREAK 1.1 0", "one of the two captions would have no translated words"),
+      ("BREAK 1.1 1", "one of the two captions would have over 60 characters"),
+    ] {
+      expect send("desk", line) == "ERR break {reason}"
+    }
+  })
+}
+
+test "two operators who move a caption's two ends at once can't leave it too wide" {
+  with_server(() => {
+    log_in("other")
+    (side, middle) = ("o".repeat(40), "m".repeat(54))
+    entered = send("desk", "ADD α β γ δ ε | {side} aaaa {middle} bbbb {side}")
+    expect entered.contains("CAPTION 1.2 γ | {middle}\n")
+    replies = simulate(
+      only: [],
+      () => tasks.all(() => send("desk", "BREAK 1.1 1"), () => send("other", "BREAK 1.2 2")),
+    )
+
+    // If the desk goes first, the other names the break that's already there.
+    listed = send("desk", "LIST 1")
+    expect replies.1 == listed
+    if replies.0.starts_with("ERR break") {
+      expect listed.contains("CAPTION 1.2 γ δ | {middle} bbbb\n")
+    } else {
+      expect replies.0 == listed and listed.contains("CAPTION 1.2 β γ | aaaa {middle}\n")
+    }
+  })
+}
+
+test "whatever fails, BREAK changes both captions or neither, and a confirmed one is kept" {
+  with_server(() => {
+    add_omen()
+    moved = send("desk", "BREAK 1.1 10")
+    unmoved = send("desk", "BREAK 1.1 5")
+    reply = simulate(() => send("desk", "BREAK 1.1 10"))
+
+    log_in("later")
+    listed = send("later", "LIST 1")
+    expect listed == moved or listed == unmoved
+    if reply.contains("OK") { expect listed == moved }
+    if reply.starts_with("ERR unsaved") { expect listed == unmoved }
+  })
+}
+
+test "naming the break that's already there needs no room on the disk" {
+  with_server(() => {
+    add_omen()
+    entered = send("desk", "LIST 1")
+    set_disk_fault(:full)
+    expect send("desk", "BREAK 1.1 9") == entered
+    expect refusal_of("BREAK 1.1 10") == "unsaved"
+  })
+}
+
 test "an operator who gives up on a slow cue and reconnects is told that it was made" {
   with_server(() => {
     start_performance()
@@ -463,6 +554,7 @@ test "whichever command had no reply, what a check then says is final" {
     (false, "INSERT 1 ω | z"),
     (false, "REPLACE 1 ω | z"),
     (false, "REMOVE 1"),
+    (false, "BREAK 2.1 10"),
     (false, "START"),
     (true, "NEXT"),
     (true, "BLANK"),
@@ -472,6 +564,7 @@ test "whichever command had no reply, what a check then says is final" {
   with_server(() => {
     start_performance()
     _ = send("desk", if is_performing { "NEXT" } else { "END" })
+    if command.starts_with("BREAK") { add_omen() }
     log_in("other")
 
     set_disk_fault(:slow(3s))

@@ -215,10 +215,14 @@ pub fn Play.remove(edit self, number: Int) {
 // Ends the caption at this position after `count` translated words. The speech keeps its words, so
 // the play's size doesn't change.
 pub fn Play.move_break(edit self, position: Position, count: Int) {
-  var edited = @speech(position.speech).captions
-  if not (1 <= position.caption <= edited.size) { fail Rejection.missing }
+  speech = @speech(position.speech)
+  if not (1 <= position.caption <= speech.captions.size) { fail Rejection.missing }
+
+  var edited = speech.captions
   captions.move_break(edit edited, position.caption - 1, count)
-  @speeches.put(position.speech, Speech { captions: edited })
+
+  // The store would write even an unchanged row, which a full disk refuses.
+  if edited != speech.captions { @speeches.put(position.speech, Speech { captions: edited }) }
 }
 
 spec fn Play.can_renumber(self, from: Int, to: Int) -> Bool {

@@ -22,6 +22,14 @@ fn prepare(edit desk: listener.Connection) {
   _ = ask(edit desk, "REPLACE 5000 a|ab", "ERR play_full")
 
   _ = timed(edit desk, "REPLACE 2 {most_words}", "OK speech 2")
+
+  // Only the speech's last caption has room for another word.
+  entered = ask(edit desk, "LIST 2", "OK speech 2")
+  moved = timed(edit desk, "BREAK 2.1091 29", "OK speech 2")
+  restored = timed(edit desk, "BREAK 2.1091 30", "OK speech 2")
+  if moved == entered or restored != entered { panic("the break didn't move there and back") }
+  _ = timed(edit desk, "BREAK 3.9999 1", "OK speech 3")
+
   _ = timed(edit desk, "LIST", "OK speeches 5000")
 }
 

@@ -39,6 +39,7 @@ fn try_everything(edit desk: listener.Connection, edit speeches: Int) {
   edit_play(edit desk, edit speeches, "INSERT 1 {filler}", 1)
   edit_play(edit desk, edit speeches, "REMOVE 1", -1)
   edit_play(edit desk, edit speeches, "REPLACE 1 {longest}", 0)
+  edit_play(edit desk, edit speeches, "BREAK 1.1 1", 0)
   edit_play(edit desk, edit speeches, "REPLACE 1 {filler}", 0)
   if is_done(ending_of(edit desk, "START")) {
     for request in ["NEXT", "GO 2", "BACK", "BLANK", "END"] { _ = ask(edit desk, request, "OK") }
