@@ -24,6 +24,10 @@ spec fn words_of(captions: [Caption]) -> [Text] {
   captions.flat_map(caption => caption.translation)
 }
 
+spec fn originals_of(captions: [Caption]) -> [Text] {
+  captions.flat_map(caption => caption.original)
+}
+
 pub spec fn of_passage(captions: [Caption], number: Int) -> [Caption] {
   captions.filter(caption => caption.passage == number)
 }
@@ -92,6 +96,13 @@ fn WordCounts.original_for(self, translated: Int) -> Int {
 // Ends the caption at this index after `count` translated words. The next caption gets the rest.
 pub fn move_break(edit captions: [Caption], at: Int, count: Int) {
   require 0 <= at < captions.size
+  claim succeeds == can_break(old captions, at, count)
+  claim if fails or count == (old captions)[at].translation.size { captions == old captions }
+  claim if succeeds { is_moved(old captions, captions, at, count) }
+
+  // Whatever is asked, no word is lost or crosses a pause, and the captions still fit the screen.
+  claim have_same_words(old captions, captions)
+  claim if all_fit(old captions) { all_fit(captions) }
 
   first = captions[at]
   second = captions.get(at + 1) else fail Rejection.break_last
@@ -105,7 +116,8 @@ pub fn move_break(edit captions: [Caption], at: Int, count: Int) {
   }
 
   // The share is counted from the passage's start, as it was when the speech was divided. The two
-  // captions alone would round differently.
+  // captions alone would round differently. The other breaks follow the same proportion, so the
+  // cut falls within these two.
   whole = word_counts(captions, first.passage)
   earlier = word_counts(captions[..at], first.passage)
   cut = whole.original_for(earlier.translation + count) - earlier.original
@@ -118,6 +130,8 @@ pub fn move_break(edit captions: [Caption], at: Int, count: Int) {
     original: original[cut..],
     translation: translation[count..],
   }
+
+  proof keeps_words(old captions, captions, at, count)
 }
 
 // Counts only the captions that belong to this passage.
@@ -130,6 +144,46 @@ fn word_counts(captions: [Caption], passage: Size) -> WordCounts {
   }
 
   counts
+}
+
+// ## What moving a break has to do
+
+// A break can stay where it is. It can move unless it's at a pause, or a caption wouldn't fit.
+pub spec fn can_break(captions: [Caption], at: Int, count: Int) -> Bool {
+  first = captions.get(at) else return false
+  second = captions.get(at + 1) else return false
+  words = first.translation + second.translation
+  count == first.translation.size
+    or (first.passage == second.passage
+      and 0 < count < words.size
+      and width_of(words[..count]) <= 60
+      and width_of(words[count..]) <= 60)
+}
+
+// Whether the caption at this index now has `count` words, having traded only with the next one.
+pub spec fn is_moved(before: [Caption], after: [Caption], at: Int, count: Int) -> Bool {
+  after.size == before.size
+    and 0 <= at < before.size - 1
+    and after[at].translation.size == count
+    and after[..at] == before[..at]
+    and after[at + 2..] == before[at + 2..]
+    and have_same_words(before[at..at + 2], after[at..at + 2])
+}
+
+// In both languages, in the same order, and between the same pauses.
+pub spec fn have_same_words(before: [Caption], after: [Caption]) -> Bool {
+  words_of(after) == words_of(before)
+    and originals_of(after) == originals_of(before)
+    and every i: Int {
+      words_of(of_passage(after, i)) == words_of(of_passage(before, i))
+        and originals_of(of_passage(after, i)) == originals_of(of_passage(before, i))
+    }
+}
+
+pub spec fn all_fit(captions: [Caption]) -> Bool {
+  every caption in captions {
+    caption.translation.size > 0 and width_of(caption.translation) <= 60
+  }
 }
 
 // ## Lemmas
@@ -148,4 +202,20 @@ pub proof fn read_as_written(captions: [Caption]) {
     read_as_written(earlier)
     wording.joined_words_read_back(last.translation)
   }
+}
+
+// If the two captions keep their words between them, so does the whole speech.
+proof fn keeps_words(before: [Caption], after: [Caption], at: Int, count: Int) {
+  require is_moved(before, after, at, count)
+  claim have_same_words(before, after)
+
+  prove before == before[..at] + before[at..at + 2] + before[at + 2..]
+  prove after == before[..at] + after[at..at + 2] + before[at + 2..]
+
+  keeps_words_within(before[..at], before[at..at + 2], after[at..at + 2], before[at + 2..])
+}
+
+proof fn keeps_words_within(head: [Caption], before: [Caption], after: [Caption], tail: [Caption]) {
+  require have_same_words(before, after)
+  claim have_same_words(head + before + tail, head + after + tail)
 }

@@ -215,6 +215,22 @@ pub fn Play.remove(edit self, number: Int) {
 // Ends the caption at this position after `count` translated words. The speech keeps its words, so
 // the play's size doesn't change.
 pub fn Play.move_break(edit self, position: Position, count: Int) {
+  spec at = position.caption - 1
+  claim if fails { identical(self, old self) }
+  claim @speeches.differs_only_at(old @speeches, position.speech)
+  claim if (old self).has_no_gaps() { @has_no_gaps() }
+  claim if (old @speeches).row(position.speech) is some(before) {
+    @speeches.row(position.speech) is some(after)
+      and succeeds == captions.can_break(before.captions, at, count)
+      and if succeeds {
+        captions.is_moved(before.captions, after.captions, at, count)
+      }
+      and captions.have_same_words(before.captions, after.captions)
+      and if captions.all_fit(before.captions) { captions.all_fit(after.captions) }
+  } else {
+    fails
+  }
+
   speech = @speech(position.speech)
   if not (1 <= position.caption <= speech.captions.size) { fail Rejection.missing }
 
