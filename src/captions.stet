@@ -209,9 +209,6 @@ proof fn keeps_words(before: [Caption], after: [Caption], at: Int, count: Int) {
   require is_moved(before, after, at, count)
   claim have_same_words(before, after)
 
-  prove before == before[..at] + before[at..at + 2] + before[at + 2..]
-  prove after == before[..at] + after[at..at + 2] + before[at + 2..]
-
   keeps_words_within(before[..at], before[at..at + 2], after[at..at + 2], before[at + 2..])
 }
 
