@@ -83,6 +83,7 @@ A request is one line of UTF-8, and its command may be in either case. A reply i
 | `ADD original \| translation` | Adds a speech at the end. Mark each dramatic pause with `//`, in both languages. |
 | `INSERT n …`, `REPLACE n …` | The same, but as speech n. |
 | `REMOVE n` | Removes speech n. This and `INSERT` renumber the later speeches. |
+| `BREAK 12.3 n`, `BREAK 12 n` | Ends that caption after n translated words, by moving words to or from the next one. |
 | `START` | Begins a performance, with a blank screen. |
 | **In a performance** | |
 | `NEXT`, `BACK` | Shows the next or the previous caption. |
@@ -104,6 +105,25 @@ In a report, each `PATH` line is a run of consecutive captions, with the time si
 A `FAST` line is a caption that had under a second, or under 60 ms a character. A showing and its resumptions are added up, without the blanks, and get one line, with the time at which the first began. A repeat is judged by itself. A caption isn't judged while it's on the screen, and while it's blanked it's judged on its time so far.
 
 A caption has up to 60 characters. The limits are 64 KiB in a line, 5,000 speeches and 2 MB in a play, 20 words in a `FIND`, 100 sounds in a `HEAR`, and 50,000 cues in a performance.
+
+## Moving a break
+
+If a caption ends badly, give `BREAK` its position and the number of translated words that it should have:
+
+    > ADD κύριός εἰμι θροεῖν ὅδιον κράτος αἴσιον ἀνδρῶν ἐκτελέων | I have the power to tell of the happy omen that sent strong men on their road.
+    CAPTION 1.1 κύριός εἰμι θροεῖν ὅδιον κράτος | I have the power to tell of the happy
+    CAPTION 1.2 αἴσιον ἀνδρῶν ἐκτελέων | omen that sent strong men on their road.
+    OK speech 1
+    > BREAK 1.1 10
+    CAPTION 1.1 κύριός εἰμι θροεῖν ὅδιον κράτος | I have the power to tell of the happy omen
+    CAPTION 1.2 αἴσιον ἀνδρῶν ἐκτελέων | that sent strong men on their road.
+    OK speech 1
+    > BREAK 1.1 1
+    ERR break one of the two captions would have over 60 characters
+
+Only that caption and the next one change. Words that a no-break space holds together count as one. The original is shared out again, as if the speech had been divided this way at first. The break stays when the speech is renumbered, but `REPLACE` divides the speech afresh.
+
+You get `ERR break` if the caption is its speech's last, or if one of the two would have no translated words or over 60 characters. **A break at a pause can't be moved** either, so use `REPLACE` to put the `//` somewhere else. Naming the break that's already there succeeds and changes nothing, even at a pause.
 
 ## Searching by sound
 
@@ -146,6 +166,7 @@ A *slip* is one sound added, dropped or changed. A caption is scored by the fewe
 
 - **Searching never changes the screen.** A line that begins with `FIND` or `HEAR` is taken as a search or refused, and answering a search never changes the database, where the screen is kept.
 - **Captions keep the translation.** Read in turn, the texts of a speech's captions have just the words that the operator typed after the `|`, in order. None runs past a `//`, is empty or has over 60 characters. Sharing out the original, and saving the speech under the number that was typed, are only tested.
+- **Moving a break never loses, adds or reorders a word, in either language,** and takes none across a pause. The caption gets the number of words that was asked for, only it and the next one change, and every caption keeps its position and still fits the screen. The play refuses the move only if there's no such caption or for the reasons given for `ERR break`, and then nothing changes. Reading the position and the number from the line, and where the original is cut, are only tested.
 - **Between equally good matches, the nearest one ahead wins.** `FIND` and `HEAR` each score every caption of the play, and offer the best eight as seen from the stage's place. Better matches come first, none comes twice, and none is left out in favor of a worse one. The scores themselves are only tested, apart from `HEAR`'s 100.
 - **`HEAR` scores a caption 100 exactly when the typed sounds come in a row in the original and end in it.** Such a caption is left out only for eight others that score 100. Reading letters as sounds, which includes counting a repeated sound once, is only tested.
 - **Two spellings with the same sounds get the same reply.** `HEAR` keeps nothing of its words but their sounds, and takes them exactly when there are 1 to 100.
@@ -165,7 +186,7 @@ Two of the rules are also checked on every change, which isn't saved if it break
 
 All the rest, which includes:
 - reading the other commands' names, numbers and positions, and the wording of replies
-- scores (against trying every pairing of words, and every stretch of sounds), the table of sounds, and where captions break
+- scores (against trying every pairing of words, and every stretch of sounds), the table of sounds, where captions break, and the original's share after `BREAK` (against dividing the speech that way at first)
 - several operators at once, and that the recorded times match the screen's when the clock is corrected or a cue waits for a slow save
 - that confirmed edits and cues survive a crash or a power failure, that a check waits for a command that's being saved and a search doesn't, and that a projector shows only what was saved
 - on the built server, the largest play, that requests are answered as memory runs short, and that cues and searches go on when the store's memory fills up during a performance. A full disk is only simulated, and there a cue is refused.
