@@ -164,19 +164,26 @@ A *slip* is one sound added, dropped or changed. A caption is scored by the fewe
 
 ## What's proved
 
-- **Searching never changes the screen.** A line that begins with `FIND` or `HEAR` is taken as a search or refused, and answering a search never changes the database, where the screen is kept.
-- **Captions keep the translation.** Read in turn, the texts of a speech's captions have just the words that the operator typed after the `|`, in order. None runs past a `//`, is empty or has over 60 characters. Sharing out the original, and saving the speech under the number that was typed, are only tested.
-- **Moving a break never loses, adds or reorders a word, in either language,** and takes none across a pause. The caption gets the number of words that was asked for, only it and the next one change, and every caption keeps its position and still fits the screen. The play refuses the move only if there's no such caption or for the reasons given for `ERR break`, and then nothing changes. Reading the position and the number from the line, and where the original is cut, are only tested.
-- **Between equally good matches, the nearest one ahead wins.** `FIND` and `HEAR` each score every caption of the play, and offer the best eight as seen from the stage's place. Better matches come first, none comes twice, and none is left out in favor of a worse one. The scores themselves are only tested, apart from `HEAR`'s 100.
+- **Searching never changes the screen.** A line that begins with `FIND` or `HEAR` is taken as a search or refused, and a search changes nothing that's saved.
+- **Captions keep the translation.** A speech's captions have just the words that were typed after the `|`, in order. None runs past a `//`, is empty or has over 60 characters. That they keep the original's words too is only tested.
+- **Moving a break never loses, adds or reorders a word, in either language,** and takes none across a pause. The caption gets the number of words that was asked for, and only it and the next one change. Every caption keeps its position and still fits. Where the original is cut is only tested.
+- **In preparation, a break can be moved** unless there's no such caption, or one of the reasons given for `ERR break` applies. A refused move changes nothing.
+- **Between equally good matches, the nearest one ahead wins.** `FIND` and `HEAR` each score every caption, and choose the best eight matches, best first and none twice. Which captions match, and with what score, is only tested, apart from `HEAR`'s 100.
 - **`HEAR` scores a caption 100 exactly when the typed sounds come in a row in the original and end in it.** Such a caption is left out only for eight others that score 100. Reading letters as sounds, which includes counting a repeated sound once, is only tested.
-- **Two spellings with the same sounds get the same reply.** `HEAR` keeps nothing of its words but their sounds, and takes them exactly when there are 1 to 100.
-- **Accents don't change the words that a search compares.** Two texts that differ only in their combining marks, once decomposed, give the same words, and so the same sounds. Strokes as in `ł`, accents that are characters of their own, and that `FIND`'s scores depend on nothing but those words are only tested.
-- **Cues land where they should.** `NEXT` and `BACK` pass over no caption, `GO` shows the one that it names, `BLANK` keeps the place, and `BACK` then restores the caption. During a performance, the stage refuses a cue only if there's no such caption or it has had 50,000, and then nothing changes.
-- **The screen is blank, or holds the play's caption at its position.** A projector is sent nothing but that screen. That it's sent each change is only tested.
+- **Two spellings that are read as the same sounds get the same reply from `HEAR`.** It accepts 1 to 100 sounds, and no other number.
+- **Leaving out accents doesn't change a search.** What's proved is that a text is read as the same words and sounds, with or without the accents, breathings and iota subscripts on its letters. That `FIND` goes by those words alone is only tested, and so are strokes as in `ł`. An accent that's a character of its own, such as `΄`, can split a word and so change a search.
+- **Cues land where they should.** `NEXT` and `BACK` pass over no caption, `GO` shows the one that it names, `BLANK` keeps the place, and `BACK` then restores the caption. In a performance, a cue is refused only if there's no such caption or there have been 50,000 cues, and then nothing changes.
+- **The screen is blank, or holds the play's caption at its position.** A projector is sent nothing but that screen. That it's kept up to date is only tested.
 - **The record tells what was on the screen.** Each change of the screen adds one cue, or the performance's end. No other cue is added, none is changed or removed, and during a performance the screen always agrees with the last one. Each cue, start and end gets the time that the machine's clock gave during its own save.
-- **The report follows from the record.** It's given all of that performance's cues, in order. The path covers each cue once, and says rightly how each run was reached. A caption that's blanked and restored is a `resume`, and never a `repeat`. A showing is too fast exactly when its time, with its resumptions and without the blanks, is under the time above, unless it's still on the screen or one of its parts ended before it began. Putting those two lists into the reply is only tested.
-- **The speeches stay numbered with no gaps,** so renumbering them never panics. An edit keeps every other speech, in order, and the play doesn't change during a performance.
-- A connection's commands are read only after the library has accepted its token.
+- **The report follows from that performance's whole record.** The path covers each cue once, in order, and says rightly how each run was reached. A caption that's blanked and restored is a `resume`, and never a `repeat`.
+- **A caption is too fast exactly when it had under a second, or under 60 ms a character,** counting its resumptions and not the blanks. It isn't judged while it's on the screen, or if the clock was set back so that a part of its showing ended before it began.
+- **The speeches stay numbered with no gaps.** Inserting, replacing or removing one keeps all the others, in order. The play doesn't change during a performance.
+- **Nobody can send a command or watch until their token is accepted.**
+
+These rules share three gaps:
+- **Most of the way from the typed line to the reply is only tested.** That includes that a line runs the edit or cue that it names, with the numbers that were typed, and that the reply lists the captions, matches or report that were worked out, whole and in order.
+- **"The screen" is what the server means to show.** It doesn't know whether a projector showed it. So a caption counts in the report even if the projector was disconnected or had fallen behind.
+- **A request can also be refused because the disk or the memory fails it,** as when a full disk freezes the screen.
 
 The rules about the screen, the record and the numbering are proved for a new data folder and for every change to it, including any command that's added later. A folder isn't checked against them when it's opened. The proofs take the word of Stet's libraries, such as the store, and most say nothing of a request that panics or runs out of memory.
 
@@ -185,7 +192,6 @@ Two of the rules are also checked on every change, which isn't saved if it break
 ## What's only tested
 
 All the rest, which includes:
-- reading the other commands' names, numbers and positions, and the wording of replies
 - scores (against trying every pairing of words, and every stretch of sounds), the table of sounds, where captions break, and the original's share after `BREAK` (against dividing the speech that way at first)
 - several operators at once, and that the recorded times match the screen's when the clock is corrected or a cue waits for a slow save
 - that confirmed edits and cues survive a crash or a power failure, that a check waits for a command that's being saved and a search doesn't, and that a projector shows only what was saved
