@@ -631,3 +631,51 @@ test "a shutdown doesn't wait for an idle client" {
     expect elapsed_ms < 1000
   })
 }
+
+// ## A check while another connection has several commands to go
+
+fn add_four() {
+  for word in ["one", "two", "three", "four"] { _ = send("desk", "ADD {word} | {word}") }
+}
+
+// Sends lines without waiting for their replies.
+fn send_ahead(connection: Str, lines: Str) { _ = write_bytes(connection, "{lines}\n", 1ms) }
+
+test "LIST is final for a second REMOVE that a closed connection left behind" {
+  writes = each(["REMOVE 4", "REMOVE 1"][..], ["REMOVE 4\nREMOVE 1"][..])
+  with_server(() => {
+    add_four()
+    set_disk_fault(:slow(2s))
+    for lines in writes {
+      send_ahead("desk", lines)
+      wait(500ms)
+    }
+
+    close("desk")
+
+    log_in("later")
+    listed = send("later", "LIST")
+    expect listed == "CAPTION 1.1 two | two\nCAPTION 2.1 three | three\nOK speeches 2"
+      or listed
+        == "CAPTION 1.1 one | one\nCAPTION 2.1 two | two\nCAPTION 3.1 three | three\nOK speeches 3"
+    wait(5s)
+    expect send("later", "LIST") == listed
+  })
+}
+
+test "no old NEXT replaces the caption that an operator chose after STATUS" {
+  with_server(() => {
+    add_four()
+    _ = send("desk", "START")
+    for connection in ["projector", "other"] { log_in(connection) }
+    expect send("projector", "WATCH") == "BLANK"
+
+    set_disk_fault(:slow(2s))
+    send_ahead("desk", "NEXT\nNEXT\nNEXT")
+    wait(500ms)
+    expect first_line(send("other", "STATUS")) == "SHOW 3.1 three"
+    expect first_line(send("other", "GO 2")) == "SHOW 2.1 two"
+    wait(1m)
+    expect projected() == "SHOW 1.1 one\nSHOW 2.1 two\nSHOW 3.1 three\nSHOW 2.1 two\n"
+  })
+}

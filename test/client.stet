@@ -13,8 +13,7 @@ pub fn with_server<E>(
   folder: Str = "data",
 ) {
   program = Env.get("PROGRAM") else panic("PROGRAM isn't set")
-  port = settings.port("PORT") else panic("PORT isn't set")
-  command = exec.any_program(program, ["--listen", "127.0.0.1:{port}", "--data", folder])
+  command = exec.any_program(program, ["--listen", "127.0.0.1:{server_port()}", "--data", folder])
   var options = exec.Start {
     output: :pipe,
     error: :inherit,
@@ -28,13 +27,20 @@ pub fn with_server<E>(
   :started(server) = exec.start(command, options) else panic("the server didn't start")
   if Exec.stream(server, :output)?.next() is none { panic("the server didn't start") }
 
-  socket = net.connect("127.0.0.1", port)
-  var desk = listener.wrap_outgoing(socket.id(), 60s)
-  _ = ask(edit desk, "LOGIN {token}", "OK")
-  session(edit desk)
+  with_operator(desk => session(edit desk))
 
   if exec.stop(server, :term, 20s) is not :exited(0) { panic("the server didn't stop cleanly") }
 }
+
+// Runs `session` on a new connection to the running server, logged in, and then closes that.
+pub fn with_operator<E>(session: fn(edit listener.Connection) fails E) {
+  socket = net.connect("127.0.0.1", server_port())
+  var desk = listener.wrap_outgoing(socket.id(), 60s)
+  _ = ask(edit desk, "LOGIN {token}", "OK")
+  session(edit desk)
+}
+
+fn server_port() -> net.Port { settings.port("PORT") else panic("PORT isn't set") }
 
 // Sends a request, and returns the lines of its reply.
 pub fn send(edit desk: listener.Connection, request: Str) -> List<Text> {
