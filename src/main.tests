@@ -679,3 +679,75 @@ test "no old NEXT replaces the caption that an operator chose after STATUS" {
     expect projected() == "SHOW 1.1 one\nSHOW 2.1 two\nSHOW 3.1 three\nSHOW 2.1 two\n"
   })
 }
+
+type Desk = Int where 0 <= it <= 2
+type Request = add | list | find | slip | nothing
+type Requests = List<Request> where 1 <= it.size <= 4
+data Burst { desk: Desk, requests: Requests, then_closes: Bool, then_pauses: Bool }
+type Bursts = List<Burst> where it.size <= 5
+
+// What was sent on one connection, and what has come back.
+data Exchange { added_before_lists: List<Int> = [], replies: Text = "" }
+
+// The numbers that the listed speeches were given as their text, for each reply to a LIST.
+fn listings(replies: Str) -> List<List<Int>?> {
+  var found = List<List<Int>?>(), numbers = List<Int>()
+  for line in replies.lines() {
+    if line.cut_text(" | ").1?.to_int() is some(number) { numbers.push(number) }
+    if line.starts_with("OK speeches") { found.push(numbers) }
+    if line.starts_with("ERR busy") { found.push(none) }
+    if line.starts_with("OK") or line.starts_with("ERR") { numbers.clear() }
+  }
+
+  found
+}
+
+test "whatever several desks send ahead, a LIST shows every earlier ADD that's ever carried out" (
+  bursts: Bursts,
+) {
+  with_server(() => {
+    for desk in 0..3 { log_in("desk-{desk}") }
+    set_disk_fault(:slow(2s), optional: true)
+
+    var exchanges = List.filled(3, Exchange {}), added = 0
+    for Burst { desk, requests, then_closes, then_pauses } in bursts {
+      var lines = ""
+      for request in requests {
+        if request is :list { exchanges[desk].added_before_lists.push(added) }
+        if request is :add { added += 1 }
+        lines.add(match request {
+          :add => "ADD α | {added}\n"
+          :list => "LIST\n"
+          :find => "FIND β\n"
+          :slip => "NXET\n"
+          :nothing => "\n"
+        })
+      }
+
+      exchanges[desk].replies.add(write_bytes("desk-{desk}", lines, 1ms).bytes().utf8_lossy())
+      if then_closes {
+        close("desk-{desk}")
+        log_in("desk-{desk}")
+        exchanges[desk] = Exchange {}
+      }
+
+      if then_pauses { wait(1.5s) }
+    }
+
+    // Nobody sends anything after this check, so it mustn't be refused.
+    checked = write_bytes("desk", "LIST\n", 1m).bytes().utf8_lossy()
+    wait(1m)
+    [some(play)] = listings(send("desk", "LIST")) else panic("the play wasn't listed")
+    expect listings(checked) == [play]
+
+    for desk, exchange in exchanges {
+      rest = write_bytes("desk-{desk}", "", 1s).bytes().utf8_lossy()
+      answers = listings(exchange.replies + rest)
+      expect answers.size == exchange.added_before_lists.size
+      for i, answer in answers {
+        earlier = play.filter(number => number <= exchange.added_before_lists[i])
+        if answer is some(listed) { expect earlier.all(number => listed.has(number)) }
+      }
+    }
+  })
+}
