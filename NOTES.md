@@ -1,7 +1,7 @@
 # Notes
 
 ## Open questions
-None.
+- Should a check wait however long another connection's commands take, if they were all sent before it? One write can hold hours of them for a slow disk, so after a minute it's taken for a connection that "keeps sending", and the check gets `ERR busy`.
 
 ## Rules that must always hold
 1. Searching, by `FIND` or by `HEAR`, never changes the caption that the audience sees.
@@ -19,6 +19,7 @@ None.
 13. `HEAR` scores a caption 100 exactly when the typed sounds come in a row in the original, and end in that caption.
 14. Moving a break never loses, adds or reorders a word, in either language.
 15. Moving a break changes only the two captions beside it, and every caption keeps its position.
+16. Once a check (`STATUS`, `LIST` or `REPORT`) has answered, no command that had reached the server before it takes effect later.
 
 ## Other rules
 - A caption has up to 60 characters, and needs 60 ms a character, but at least a second.
@@ -38,7 +39,9 @@ None.
 - A cue that wouldn't change the screen isn't recorded, and the caption's time runs on.
 - A cue is saved before it's shown, and is refused if it can't be, so the report is always whole. A full or failing disk, or a reserve that runs out, freezes the screen, and even `BLANK` is refused.
 - A cue is timed by the machine's clock as its save begins, after any wait for earlier commands. So one save that takes 3 s adds that much to its caption, and a correction of the clock changes the time of the caption that's then on the screen.
-- `STATUS`, `LIST` and `REPORT` wait while an earlier change is being saved. `FIND` and `HEAR` don't.
+- A check waits for the other connections' commands, and for a request that one of them is in the middle of. A cue or a search waits for a check only if it's sent after it on the same connection, since replies come in order.
+- A check gets `ERR busy` if a connection that it waits for is still sending 3 s later, or has read no reply for 3 s. Over 64 KiB of waiting lines, or a minute's worth, counts as still sending. If two checks each have a command behind them that the other waits for, one gets `ERR busy` at once.
+- If a check finds that a connection was reset, the rest of that connection's commands are dropped.
 - When the store is full, `START` and edits that add to the play are refused. A running performance goes on from the store's reserve, which is about 1% of the server's memory: some 2,400 of the widest cues in 64 MB. No command removes old reports, so the cure is more memory or a shorter play.
 - A request that runs out of memory gets `ERR busy`, or `ERR unsure` if the store had begun to save it. `INSERT` and `REMOVE` need room for a copy of all the later speeches, so shorten a play that fills the memory from its end.
 - A showing and its resumptions are judged together, on the machine's clock, and a true repeat is judged by itself. A caption isn't judged while it's on the screen, and while it's blanked it's judged on its time so far. If the clock was set back so that any one part ended before it began, the whole isn't judged. Time while the server was down counts as time on the screen.

@@ -74,7 +74,9 @@ The operator types the lines that begin with `>`.
 
 ## The protocol
 
-A request is one line of UTF-8, and its command may be in either case. A reply is any number of tagged lines, and then one that's `OK …` or `ERR word explanation`. A refused request changes nothing. After `ERR unsure`, or no reply at all, check with `STATUS` or `LIST` before you send it again. They wait for any change that's still being saved. A position such as `12.3` is speech 12's third caption.
+A request is one line of UTF-8, and its command may be in either case. A reply is any number of tagged lines, and then one that's `OK …` or `ERR word explanation`. A refused request changes nothing. After `ERR unsure`, or no reply at all, check with `STATUS` or `LIST` before you send it again. A position such as `12.3` is speech 12's third caption.
+
+`STATUS`, `LIST` and `REPORT` are final for every whole line that had reached the server from a logged-in connection, open or closed: the reply shows that command's effect, or it's never carried out. **A line that's still on the network is beyond any check.** If another connection keeps sending, or leaves its replies unread, a check may get `ERR busy`, and then tells you nothing.
 
 | Command | What it does |
 |-|-|
@@ -194,5 +196,5 @@ Two of the rules are also checked on every change, which isn't saved if it break
 All the rest, which includes:
 - scores (against trying every pairing of words, and every stretch of sounds), the table of sounds, where captions break, and the original's share after `BREAK` (against dividing the speech that way at first)
 - several operators at once, and that the recorded times match the screen's when the clock is corrected or a cue waits for a slow save
-- that confirmed edits and cues survive a crash or a power failure, that a check waits for a command that's being saved and a search doesn't, and that a projector shows only what was saved
+- that confirmed edits and cues survive a crash or a power failure, that a check is final or gives up, that cues and searches don't wait for another connection's check, and that a projector shows only what was saved
 - on the built server, the largest play, that requests are answered as memory runs short, and that cues and searches go on when the store's memory fills up during a performance. A full disk is only simulated, and there a cue is refused.

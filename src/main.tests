@@ -3,6 +3,7 @@ import sim
 import tasks
 import server/scenarios {
   checkpoint, close, move_clock, power_loss, send_sigterm, set_disk_fault, start, wait, write_bytes,
+  write_bytes_until,
 }
 
 with scenarios
@@ -677,6 +678,121 @@ test "no old NEXT replaces the caption that an operator chose after STATUS" {
     expect first_line(send("other", "GO 2")) == "SHOW 2.1 two"
     wait(1m)
     expect projected() == "SHOW 1.1 one\nSHOW 2.1 two\nSHOW 3.1 three\nSHOW 2.1 two\n"
+  })
+}
+
+const busy = "ERR busy the server is too busy, so try again"
+
+test "each kind of check waits for all the commands that were sent, on a very slow disk" {
+  check = each("STATUS", "LIST", " list 5", "REPORT")
+  with_server(() => {
+    add_four()
+    log_in("other")
+    set_disk_fault(:slow(8s))
+    send_ahead("desk", "ADD α | a")
+    send_ahead("desk", "FIND a\nADD β | b\nSTART\nGO 5\nNEXT")
+
+    at_once = write_bytes("other", "{check}\n", 1m).bytes().utf8_lossy().trim_end()
+    wait(1m)
+    expect at_once.contains("OK") and at_once == send("other", check)
+  })
+}
+
+test "a cue and a search don't wait for a check that's waiting" {
+  with_server(() => {
+    start_performance()
+    for connection in ["checker", "prompter"] { log_in(connection) }
+    set_disk_fault(:slow(2s))
+    send_ahead("desk", "GO 1.1\nGO 1.2\n".repeat(10))
+    send_ahead("checker", "STATUS")
+
+    expect write_bytes("prompter", "FIND γ\n", 100ms).bytes().ends_with("OK matches 1\n")
+    expect write_bytes("prompter", "GO 1.3\nSTATUS\n", 4s).bytes().starts_with("SHOW 1.3 c\n")
+  })
+}
+
+test "a check gives up on a connection that keeps sending" {
+  with_server(() => {
+    start_performance()
+    log_in("other")
+    set_disk_fault(:slow(1s))
+    (_, checked) = tasks.all(
+      () => {
+        for _ in 0..40 {
+          send_ahead("desk", "GO 1.1\nGO 1.2")
+          wait(300ms)
+        }
+      },
+      () => {
+        wait(1s)
+        send("other", "STATUS")
+      },
+    )
+    expect checked == busy
+  })
+}
+
+test "a check gives up on over a minute of commands, but not on one long save" {
+  (save, commands, expected) = each((2s, 1_000, busy), (100s, 1, "SHOW 1.1 a"))
+  with_server(() => {
+    start_performance()
+    log_in("other")
+    set_disk_fault(:slow(save))
+    send_ahead("desk", List.filled_by(commands, i => "GO 1.{i % 2 + 1}").join("\n"))
+    expect first_line(write_bytes("other", "STATUS\n", 10m).bytes().utf8_lossy()) == expected
+  })
+}
+
+test "a check gives up on a connection that leaves its replies unread, whose commands still run" {
+  with_server(() => {
+    _ = send("desk", "ADD α | {"a ".repeat(30_000)}")
+    log_in("other")
+    set_disk_fault(:slow(1s))
+    send_ahead("desk", "ADD β | b\n{"LIST\n".repeat(5)}ADD γ | c")
+    expect send("other", "LIST 3") == busy
+    expect write_bytes("other", "FIND b\n", 100ms).bytes().ends_with("OK matches 1\n")
+
+    _ = write_bytes_until("desk", "", 10s, reply => reply.bytes().ends_with("OK speech 3\n"))
+    expect send("other", "LIST 3") == "CAPTION 3.1 γ | c\nOK speech 3"
+  })
+}
+
+test "a check doesn't wait for half a line, a projector or a stranger" {
+  unfinished = each("NEX", "x".repeat(64 << 10), "x".repeat(200_000))
+  with_server(() => {
+    for connection in ["other", "projector"] { log_in(connection) }
+    expect send("projector", "WATCH\nNEXT") == "BLANK"
+    for connection in ["other", "stranger"] {
+      _ = write_bytes(connection, if connection == "other" { unfinished } else { "LOG" }, 1s)
+    }
+
+    expect write_bytes("desk", "STATUS\n", 100ms).bytes() == "BLANK\nOK preparing\n"
+    word = if unfinished == "NEX" { "preparing" } else { "long" }
+    expect send("other", "T").lines() is [reply] and reply.starts_with("ERR {word} ")
+  })
+}
+
+// Two desks send these lines, whose first is a command, while a save holds them both up.
+fn send_from_two_desks(lines: Str) -> List<Text> {
+  for i in 0..2 { log_in("desk-{i}") }
+  set_disk_fault(:slow(500ms))
+  for i in 0..2 { send_ahead("desk-{i}", lines) }
+  wait(2.2s)
+  List.filled_by(2, i => write_bytes("desk-{i}", "", 1ms).bytes().utf8_lossy())
+}
+
+test "two desks' checks don't wait for each other" {
+  with_server(() => {
+    replies = send_from_two_desks("ADD α | a\nSTATUS\nFIND a\nLIST")
+    expect replies.all(reply => reply.ends_with("OK speeches 2\n") and not reply.contains("ERR"))
+  })
+}
+
+test "if each of two checks has a command behind it, one is refused at once, and the other is final" {
+  with_server(() => {
+    replies = send_from_two_desks("ADD α | a\nLIST\nADD β | b")
+    expect replies.count(reply => reply.contains(busy) and reply.ends_with("OK speech 3\n")) == 1
+    expect replies.count(reply => reply.contains("OK speeches 3\nCAPTION 4.1 β | b\n")) == 1
   })
 }
 

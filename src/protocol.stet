@@ -9,6 +9,9 @@ import ./sounds
 import ./stage { Direction }
 import ./wording { are_words, passages_in, words_in }
 
+// A speech is one line, and the longest choral odes take about 25 KB with their translation.
+pub const max_line_size = 64 << 10
+
 // A query only reads, and a command changes what's saved.
 pub type Request = query(Query) | command(Command)
 
@@ -31,7 +34,29 @@ pub fn parse_login(line: [u8]) -> Str? {
 // WATCH isn't a request with a reply. It turns the connection into a screen for good.
 pub fn is_watch(line: [u8]) -> Bool { line.trim().equals_no_case_ascii("WATCH") }
 
+// An operator who got no reply checks with one of these before sending a command again.
+pub fn is_check(line: [u8]) -> Bool { verb_of(line) is "STATUS" | "LIST" | "REPORT" }
+
+// Whether any whole line of this input may be a command. It doesn't take the time to parse them.
+pub fn may_hold_command(input: [u8]) -> Bool {
+  end = input.find_last('\n') else return false
+  input[..end].split('\n').any(line => may_be_command(line))
+}
+
+fn may_be_command(line: [u8]) -> Bool {
+  not is_check(line) and verb_of(line) is not "FIND" | "HEAR" | ""
+}
+
+fn verb_of(line: [u8]) -> Text { first_word(line.utf8() else "").0.upper_ascii() }
+
 pub fn parse(line: [u8]) -> Request {
+  // A connection can tell each check and each command before it parses them.
+  claim if succeeds {
+    is_check(line) == (result is :query(:status | :list(_) | :report(_)))
+  }
+
+  claim if succeeds { may_be_command(line) == (result is :command(_)) }
+
   // A line that begins with FIND or HEAR, in either case, is a search or is refused.
   claim if succeeds and leading_word(line).upper_ascii() == "FIND" { result is :query(:find(_)) }
   claim if succeeds and leading_word(line).upper_ascii() == "HEAR" {

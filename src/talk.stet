@@ -10,15 +10,14 @@ import server/rules
 import server/saved_state
 import server/slots
 import ./commands
-import ./protocol
+import ./protocol { max_line_size }
 import ./queries
 import ./record
 import ./rejection { Rejection }
 import ./replies
+import ./roll_call
 import ./state { State, database }
 
-// A speech is one line, and the longest choral odes take about 25 KB with their translation.
-const max_line_size = 64 << 10
 const max_login_size = 1_024
 
 pub const options: listener.Options = listener.Options {
@@ -37,26 +36,41 @@ pub fn handle_connection(edit connection: listener.Connection, tokens: config.To
   match auth_throttle.verify_token_text(connection.socket, token, tokens) {
     :invalid => connection.send(replies.refusal(:login))
     :try_later => connection.send(replies.refusal(:busy))
-    :valid(_) => {
-      connection.send("OK\n")
-      converse(edit connection)
-    }
+    :valid(_) => converse(edit connection)
   }
 }
 
 // No slip of the operator's closes the connection, since it may come in the middle of a show.
 fn converse(edit connection: listener.Connection) {
+  // A check is never answered unless the roll call that it has just made was final.
+  claim before respond(line) {
+    if protocol.is_check(line) { last roll_call.Member.call_roll returned true }
+  }
+
+  member = roll_call.join()
+  connection.send("OK\n")
   connection.idle_timeout = forever  // An interval can be long. TCP keepalive drops a dead client.
+  var is_too_long = false
   loop {
     connection.mark_idle()
-    line = connection.read_line(max_line_size) catch :too_long {
-      connection.skip_line()
-      connection.send(replies.refusal(:long))
+
+    // The rest is read as a line, since `skip_line` would answer no roll call while it waited.
+    line = member.read_line(edit connection) catch :too_long {
+      connection.skip(max_line_size)
+      is_too_long = true
       continue
     }
 
-    if protocol.is_watch(line) { return project(edit connection) }
-    if not line.trim().is_empty() { connection.send(respond(line)) }
+    if replace(edit is_too_long, false) {
+      connection.send(replies.refusal(:long))
+    } else if protocol.is_watch(line) {
+      _ = take member
+      return project(edit connection)
+    } else if protocol.is_check(line) and not member.call_roll(edit connection) {
+      connection.send(replies.refusal(:busy))
+    } else if not line.trim().is_empty() {
+      connection.send(member.while_working(() => respond(line)))
+    }
   }
 }
 
@@ -111,15 +125,7 @@ fn carry_out(request: protocol.Request) -> Text {
 
   match request {
     :command(command) => in_turn(() => save(command))
-    :query(query) => {
-      // An operator who got no reply checks before sending again, and mustn't be told that a
-      // command wasn't carried out while it's still on its way to the disk.
-      if query is not :find(_) {
-        in_turn(() => {})
-      }
-
-      answer(query)
-    }
+    :query(query) => answer(query)
   }
 }
 
