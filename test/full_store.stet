@@ -1,5 +1,6 @@
 // Fills the built server's store in the middle of a performance, which has to go on. A simulated
 // server has no memory limit, so src/main.tests can't show this.
+import tasks
 import server/listener
 import ./client { ask, send }
 
@@ -23,6 +24,9 @@ fn nearly_fill(edit desk: listener.Connection) {
   var speeches = 1
   while is_saved(edit desk, "ADD {filler}") { speeches += 1 }
   for removed in 0..5 { _ = ask(edit desk, "REMOVE {speeches - removed}", "OK") }
+
+  // The store can take up to a second to notice the room, and would refuse the first START.
+  _ = tasks.sleep(2s)
 }
 
 fn perform(edit desk: listener.Connection) {
