@@ -89,6 +89,53 @@ test "a word is found without the punctuation that's inside it" {
   expect desk.send("FIND {typed}").starts_with("MATCH 1.1 100 ")
 }
 
+// Returns the position and the score of each match.
+fn scored(edit desk: Desk, words: Str) -> Text {
+  reply = desk.send("FIND {words}")
+  reply.lines()
+    .filter_map(line => line.strip_prefix("MATCH "))
+    .map(rest => rest.words().list()[..2].join(" "))
+    .join(", ")
+}
+
+fn punctuated_play() -> Desk {
+  Desk([
+    "ἐν δόμοις πενθεροῦ | In my father-in-law's house.",
+    "πατὴρ ἐν οἴκῳ | My father in the house.",
+    "ἑάλωκεν | He is o'er-ta'en.",
+    "ὅτι αὔριον ἥξει | He comes tomorrow.",
+    "τὸ δ᾽ εὖ νικάτω | Let the good prevail.",
+  ])
+}
+
+test "a word is found with only some of its punctuation" {
+  (words, found) = each(
+    ("father-in-laws house", "1.1 100, 2.1 68"),
+    ("father in laws house", "1.1 100, 2.1 68"),
+    ("oer-taen", "3.1 100"),
+    ("oer taen", "3.1 100"),
+    ("o'ertaen", "3.1 100"),
+  )
+  var desk = punctuated_play()
+  expect scored(edit desk, words) == found
+}
+
+test "a word is found with punctuation that the play doesn't have, but not with a space or a dash" {
+  (words, found) = each(
+    ("to-morrow", "4.1 100"),
+    ("ό,τι", "4.1 100"),
+    ("to-morrow night", "4.1 50"),
+    ("πατ΄ηρ", "2.1 100"),
+    ("δ'ευ", "5.1 100"),
+    ("δ΄ευ νι-κατω", "5.1 100"),
+    ("to morrow", ""),
+    ("to—morrow", ""),
+    ("to–morrow", ""),
+  )
+  var desk = punctuated_play()
+  expect scored(edit desk, words) == found
+}
+
 test "a search needs a few words, and may find nothing" {
   var desk = agamemnon()
   expect desk.send("FIND {"κοαξ ".repeat(20)}") == "OK matches 0"
