@@ -109,29 +109,75 @@ test "the scanner agrees with trying every pairing" (heard: Heard, spoken: Spoke
   }
 }
 
-// A word that's written in pieces, with the same punctuation between them.
-type Piece = o | i | oi
-type Pieces = List<Piece> where 1 <= it.size <= 3
-type Phrase = List<Pieces> where 1 <= it.size <= 4
+// A phrase is written in pieces, each with a space, a dash or a mark after it. Joined pieces often
+// spell the same word, or share its stem.
+type Piece = o | i | oi | oio | oioi
+type Joint = space | dash | mark | other_mark
+type Phrase = List<(Piece, Joint)> where 1 <= it.size <= 5
 
-fn written(word: Pieces, between: Str) -> Text { word.map(piece => piece.name).join(between) }
+const marks: List<Text> = ["'", "’", "᾽", "ʼ", "-", ",", "[", "⟩", "΄", "´", "`", "ˊ", "ʽ", ".'"]
 
-// Every way to write a phrase without punctuation, with each word's left out or made a space.
-fn plain_spellings(phrase: [Pieces]) -> List<Text> {
-  word = phrase.first() else return [""]
-  plain_spellings(phrase[1..])
-    .flat_map(rest => ["", " "].map(between => "{written(word, between)} {rest}"))
+fn written(phrase: [(Piece, Joint)], mark: Str) -> Text {
+  parts = phrase.map(
+    ((piece, joint)) => piece.name + match joint {
+      :space => " "
+      :dash => "—"
+      :mark => mark
+      :other_mark => "-"
+    }
+  )
+
+  parts.join("")
 }
 
-test "punctuation inside a word scores as nothing or as a space, whichever matches better" (
-  heard: Phrase,
-  spoken: Phrase,
-) {
-  mark = each("'", "’", "᾽", "-", ",", "[", "⟩")
-  caption = spoken.map(word => written(word, mark)).join(" ")
-  spellings = plain_spellings(spoken)
-  for typed in spellings { expect scores(typed, [caption]) == [100] }
+// Every way to write a phrase without punctuation, with each mark left out or made a space.
+fn plain_spellings(phrase: [(Piece, Joint)]) -> List<Text> {
+  (piece, joint) = phrase.first() else return [""]
+  gaps: List<Text> = if joint is :space | :dash or phrase.size == 1 { [" "] } else { ["", " "] }
+  plain_spellings(phrase[1..]).flat_map(rest => gaps.map(gap => "{piece.name}{gap}{rest}"))
+}
 
-  other = heard.map(word => written(word, "")).join(" ")
-  expect scores(other, [caption])[0] == spellings.map(plain => scores(other, [plain])[0]).max()
+type Mark = Int where 0 <= it < marks.size
+
+test "each mark, typed or in the play, is nothing or a space, whichever is better for the caption" (
+  heard: Phrase,
+  first: Phrase,
+  second: Phrase,
+  mark: Mark,
+) {
+  var best = [0, 0]
+  for typed in plain_spellings(heard) {
+    for earlier in plain_spellings(first) {
+      for later in plain_spellings(second) {
+        for i, score in scores(typed, [earlier, later]) { best[i] = max(best[i], score) }
+      }
+    }
+  }
+
+  captions = [written(first, marks[mark]), written(second, marks[mark])]
+  expect scores(written(heard, marks[mark]), [captions[0], captions[1]]) == best
+}
+
+test "any spelling of a caption's words without their marks scores 100" (spoken: Phrase) {
+  caption = written(spoken, marks[each(0..marks.size)])
+  for typed in plain_spellings(spoken) { expect scores(typed, [caption]) == [100] }
+}
+
+test "typing a mark anywhere inside a word never lowers a score" (mark: Mark) {
+  typed =
+    each("father-in-laws house", "tomorow", "Œdipe große", "ἀνίκητε", "राजा को", "왕을 죽였나")
+  captions: [Str] = [
+    "my father-in-law's own house",
+    "to-morrow, Oedipe grosse",
+    "Ἔρως ἀνίκατε",
+    "राजा को किसने",
+    "왕을 죽였나요",
+  ]
+
+  plain = scores(typed, captions)
+  decomposed = unicode.nfd(typed)
+  for (at, _) in unicode.char_indices(decomposed) {
+    marked = "{decomposed[..at]}{marks[mark]}{decomposed[at..]}"
+    for i, score in scores(marked, captions) { expect score >= plain[i] }
+  }
 }
