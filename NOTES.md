@@ -8,7 +8,7 @@
 2. A caption never runs past a marked dramatic pause.
 3. A speech's captions contain all its words, in order, and each caption is short.
 4. Between equally good matches, the nearest one ahead wins.
-5. Leaving out accents never changes what a search finds.
+5. Leaving out the accents on letters never changes what a search finds. One that's a character of its own is a mark.
 6. The report tells what the audience really saw, and for how long.
 7. A crash loses no speech or cue that was confirmed.
 8. The screen is blank or holds the play's caption at its position, and `NEXT` and `BACK` pass over no caption.
@@ -20,6 +20,7 @@
 14. Moving a break never loses, adds or reorders a word, in either language.
 15. Moving a break changes only the two captions beside it, and every caption keeps its position.
 16. Once a check (`STATUS`, `LIST` or `REPORT`) has answered, no command that had reached the server before it takes effect later.
+17. Typing a mark inside a word, where there was none, never lowers a caption's score in `FIND`.
 
 ## Other rules
 - A caption has up to 60 characters, and needs 60 ms a character, but at least a second.
@@ -32,7 +33,8 @@
 - `BREAK`'s number of words may have any number of digits, and one that's too large is `ERR break`. A position that's too large for `GO` to read is `ERR args`, as it is there.
 - The caption on the screen isn't "ahead". Between equally good matches, those after it come first, then the caption itself, and then those before it, nearest first. So a search during a chorus puts the chorus's next repeat first.
 - `FIND` compares letters, not sounds. So `τω` doesn't find an edition's `τῶι`, and `ι` typed for a heard `η` or `ει` is a miss. It does take `ł`, `ø`, `œ`, `ß` and the like for `l`, `o`, `oe` and `ss`.
-- `HEAR` takes its letters and words from the same reading as `FIND`. So `ł`, `ø`, `œ` and `ß` aren't sounds of their own, and an accent that's written as a character of its own, such as `΄`, divides a pair as punctuation does. A pair's two letters are in one alphabet.
+- To `FIND`, Unicode's modifier letters such as `ˊ` and `ʽ` are marks too. A soft hyphen or a zero-width space isn't one, and always counts as nothing.
+- `HEAR` takes its letters from the same reading as `FIND`. So `ł`, `ø`, `œ` and `ß` aren't sounds of their own. An accent that's written as a character of its own, such as `΄`, divides a pair as punctuation does, but a modifier letter other than `ʼ` doesn't. A pair's two letters are in one alphabet.
 - `HEAR`'s 1 to 100 sounds are counted once repeats have run together, so `alla` is three. A caption with no sound of its own, because its share of the original is empty or only carries on the sound before it, is never offered.
 - A line with a control character other than a tab, or with a mark that changes the text's direction, is refused. A blank line gets no reply.
 - `NEXT` at the last caption is refused, and leaves it on the screen.

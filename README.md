@@ -100,7 +100,9 @@ A request is one line of UTF-8, and its command may be in either case. A reply i
 | `REPORT`, `REPORT n` | Reports on the latest performance, or on number n. |
 | `WATCH` | Makes this connection a projector. From then on it only gets a `SHOW` or `BLANK` line, at once and at each change. |
 
-`FIND` looks in both languages, and ignores accents, breathings, case and punctuation. Punctuation inside a word of the play can be left out or typed as a space, so `tomorrow` and `to morrow` both find `to-morrow`. Words score most when they come in order with nothing between them, and a word that shares only its first four letters scores half. If the words span two captions, the later one scores best, since that's where the actors are.
+`FIND` looks in both languages, and ignores accents, breathings, case and punctuation. Each mark inside a word, typed or in the play, counts as nothing or as a space, whichever gives the caption the better score. So `tomorrow` and `to morrow` both find `to-morrow`, and `to-morrow` finds `tomorrow`. An accent that's a character of its own, such as `΄`, is such a mark. Spaces and the dashes `—` and `–` always divide words. **The limit of 20 words counts each mark as a space,** so `don't` is two.
+
+Words score most when they come in order with nothing between them, and a word that shares only its first four letters scores half. If the words span two captions, the later one scores best, since that's where the actors are.
 
 In a report, each `PATH` line is a run of consecutive captions, with the time since `START` and how it was reached: as the `next` caption, by a `skip` ahead, by going `back` to one not yet shown, or by a jump to `repeat` one. If `BLANK` took a caption down and it's the next to be shown, by `BACK` or by `GO`, its run says `resume` instead.
 
@@ -173,7 +175,7 @@ A *slip* is one sound added, dropped or changed. A caption is scored by the fewe
 - **Between equally good matches, the nearest one ahead wins.** `FIND` and `HEAR` each score every caption, and choose the best eight matches, best first and none twice. Which captions match, and with what score, is only tested, apart from `HEAR`'s 100.
 - **`HEAR` scores a caption 100 exactly when the typed sounds come in a row in the original and end in it.** Such a caption is left out only for eight others that score 100. Reading letters as sounds, which includes counting a repeated sound once, is only tested.
 - **Two spellings that are read as the same sounds get the same reply from `HEAR`.** It accepts 1 to 100 sounds, and no other number.
-- **Leaving out accents doesn't change a search.** What's proved is that a text is read as the same words and sounds, with or without the accents, breathings and iota subscripts on its letters. That `FIND` goes by those words alone is only tested, and so are strokes as in `ł`. An accent that's a character of its own, such as `΄`, can split a word and so change a search.
+- **Leaving out accents doesn't change a search.** What's proved is that `FIND` reads each word as the same letters, and `HEAR` a text as the same sounds, with or without the accents, breathings and iota subscripts on the letters. That `FIND` goes by those letters alone is only tested, and so are strokes as in `ł`. An accent that's a character of its own, such as `΄`, counts as punctuation, and so can change a search.
 - **Cues land where they should.** `NEXT` and `BACK` pass over no caption, `GO` shows the one that it names, `BLANK` keeps the place, and `BACK` then restores the caption. In a performance, a cue is refused only if there's no such caption or there have been 50,000 cues, and then nothing changes.
 - **The screen is blank, or holds the play's caption at its position.** A projector is sent nothing but that screen. That it's kept up to date is only tested.
 - **The record tells what was on the screen.** Each change of the screen adds one cue, or the performance's end. No other cue is added, none is changed or removed, and during a performance the screen always agrees with the last one. Each cue, start and end gets the time that the machine's clock gave during its own save.
@@ -194,7 +196,7 @@ Two of the rules are also checked on every change, which isn't saved if it break
 ## What's only tested
 
 All the rest, which includes:
-- scores (against trying every pairing of words, and every stretch of sounds), the table of sounds, where captions break, and the original's share after `BREAK` (against dividing the speech that way at first)
+- scores (against trying every pairing of words, every reading of their marks, and every stretch of sounds), that typing a mark never lowers a score, the table of sounds, where captions break, and the original's share after `BREAK` (against dividing the speech that way at first)
 - several operators at once, and that the recorded times match the screen's when the clock is corrected or a cue waits for a slow save
 - that confirmed edits and cues survive a crash or a power failure, that a check is final or gives up, that cues and searches don't wait for another connection's check, and that a projector shows only what was saved
 - on the built server, the largest play, that requests are answered as memory runs short, and that cues and searches go on when the store's memory fills up during a performance. A full disk is only simulated, and there a cue is refused.

@@ -1,24 +1,44 @@
 // Scores how well the words that the operator heard match a stretch of the play.
+import arrays
 import text_search
 import unicode
 
 // ## Keys
 
-// Returns the words of a text in the form that's compared: without case, punctuation, accents,
+// A word's keys, which are its pieces between the marks inside it.
+pub type Word = List<Text> where it.size > 0
+
+// Returns a text's words as FIND reads them.
+pub fn words(text: Str) -> List<Word> { spaced(text).filter_map(word => pieces_of(word)) }
+
+// Only a space or a dash is sure to end a word.
+fn spaced(text: Str) -> List<Str> {
+  unicode.split_where(text, c => c.is_space() or c is '—' | '–')
+}
+
+fn pieces_of(word: Str) -> Word? {
+  var pieces = keys(word, modifiers: :separator)
+  pieces.retain(key => not key.is_empty())  // Arabic's stretching stroke folds to nothing.
+  Word.of(pieces)
+}
+
+// Returns the runs of letters in a text, in the form that's compared: without case, accents,
 // breathings or iota subscripts. `text_search.fold` spells such letters as ł, œ and ß plainly, but
 // wouldn't do by itself, as it leaves polytonic Greek alone.
-pub fn keys(text: Str) -> List<Text> { bare_words(text).map(word => text_search.fold(word)) }
+pub fn keys(text: Str, modifiers: Role = :ignored) -> List<Text> {
+  bare_words(text, modifiers).map(word => text_search.fold(word))
+}
 
-fn bare_words(text: Str) -> List<Text> {
-  claim result == keys_of(without_marks(unicode.nfkd(text).chars.remaining()))
+fn bare_words(text: Str, modifiers: Role) -> List<Text> {
+  claim result == keys_of(without_marks(unicode.nfkd(text).chars.remaining()), modifiers)
 
   decomposed = unicode.nfkd(text)
   var found = List<Text>(), key = ""
   spec var done: List<Char> = []
   for c in decomposed.chars {
     invariant done + _rest.chars.remaining() == decomposed.chars.remaining()
-    invariant found == progress(without_marks(done)).found
-      and key == progress(without_marks(done)).key
+    invariant found == progress(without_marks(done), modifiers).found
+      and key == progress(without_marks(done), modifiers).key
 
     prove without_marks(done + [c])
       == if unicode.category(c) is :nonspacing_mark {
@@ -28,7 +48,7 @@ fn bare_words(text: Str) -> List<Text> {
       }
 
     spec done = done + [c]
-    match role_of(c) {
+    match role_of(c, modifiers) {
       :letter => key.push_char(unicode.fold_char(c))
       :ignored => {}
       :separator => if not key.is_empty() { found.push(replace(edit key, "")) }
@@ -39,27 +59,28 @@ fn bare_words(text: Str) -> List<Text> {
   found
 }
 
-type Role = letter | ignored | separator
+pub type Role = letter | ignored | separator
 
 // Some editions mark an elision with this, which Unicode calls a letter.
 const letter_apostrophe: Char = '\u{2bc}'
 
 // Some write a breathing or an accent as one of these, such as ʽ, and many count as letters too.
+// FIND takes them for marks, and HEAR ignores them.
 fn is_spacing_modifier(c: Char) -> Bool { c is '\u{2b9}'..='\u{2ff}' }
 
-fn role_of(c: Char) -> Role {
+fn role_of(c: Char, modifiers: Role) -> Role {
   if unicode.category(c) is :nonspacing_mark { return :ignored }
   if c == letter_apostrophe { return :separator }
-  if is_spacing_modifier(c) { return :ignored }
+  if is_spacing_modifier(c) { return modifiers }
   if unicode.is_letter(c) or unicode.is_digit(c) { return :letter }
   if unicode.is_default_ignorable(c) { :ignored } else { :separator }
 }
 
 // Leaving out accents never changes a text's keys, which are all that a search compares.
-pub proof fn accents_are_ignored(a: Str, b: Str) {
+pub proof fn accents_are_ignored(a: Str, b: Str, modifiers: Role) {
   claim if without_marks(unicode.nfkd(a).chars.remaining())
       == without_marks(unicode.nfkd(b).chars.remaining()) {
-    keys(a) == keys(b)
+    keys(a, modifiers) == keys(b, modifiers)
   }
 }
 
@@ -74,12 +95,14 @@ spec fn Progress.finished(self) -> List<List<u8>> {
   if @key.size == 0 { @found } else { @found + [@key] }
 }
 
-spec fn keys_of(chars: [Char]) -> List<List<u8>> { progress(chars).finished() }
+spec fn keys_of(chars: [Char], modifiers: Role) -> List<List<u8>> {
+  progress(chars, modifiers).finished()
+}
 
-spec fn progress(chars: [Char]) -> Progress {
+spec fn progress(chars: [Char], modifiers: Role) -> Progress {
   c = chars.last() else return Progress { found: [], key: [] }
-  before = progress(chars[..chars.size - 1])
-  match role_of(c) {
+  before = progress(chars[..chars.size - 1], modifiers)
+  match role_of(c, modifiers) {
     :letter => Progress { ..before, key: before.key + "{unicode.fold_char(c)}" }
     :ignored => before
     :separator => Progress { found: before.finished(), key: [] }
@@ -98,76 +121,196 @@ const gap_points = 1
 // was misheard, or that the operator had no time to type.
 const stem_letters = 4
 
-data HeardWord { key: Text, stem: Text? }
+const max_pieces = 20
 
-fn HeardWord.new(key: Str) -> HeardWord {
-  HeardWord {
-    key,
-    stem: if key.char_count() >= stem_letters {
-      unicode.first_graphemes(key, stem_letters)
-    } else {
-      none
-    },
+// What the operator typed. Each mark counts as a space toward the limit.
+pub type Words = List<Word> where 1 <= it.sum(word => word.size) <= max_pieces
+
+// A run of a typed word's pieces, read as one word. It has the pieces `from..to` of all that were
+// typed.
+data HeardWord { key: Text, stem: Text?, from: Size, to: Size }
+
+fn HeardWord.new(pieces: [Text], from: Size) -> HeardWord {
+  key = pieces.join("")
+  stem: Text? = if key.char_count() >= stem_letters {
+    unicode.first_graphemes(key, stem_letters)
+  } else {
+    none
   }
+
+  HeardWord { key, stem, from, to: from + pieces.size }
 }
 
-fn HeardWord.points_for(self, key: Str) -> Int {
+fn HeardWord.points_for(self, key: Str) -> u8 {
   if key == @key { return same_word_points }
   if @stem is some(stem) and key.starts_with(stem) { same_stem_points } else { 0 }
 }
 
-// Reads one language of the play from its start, and lines the heard words up with it in order
-// (a local alignment, as in Smith-Waterman). A match may run across captions and speeches.
-pub type Scanner {
+// The best points for each number of cuts, which are typed marks that are read as spaces. A cut
+// adds a word to share the score among, so more points don't always make the better score.
+type Points = [u8; max_pieces]
+
+const no_points: Points = [0; max_pieces]
+
+fn better(take a: Points, b: Points) -> Points {
+  for cuts in 0..max_pieces { a[cuts] = max(a[cuts], b[cuts]) }
+  a
+}
+
+// Item i has the points of the typed pieces before number i, with the cuts between those pieces.
+// Most words of the play match nothing, so a tally of new matches stays empty until there is one.
+type Tally = List<Points>
+
+fn keep_better(edit tally: Tally, other: Tally) {
+  for i, points in other { tally[i] = better(tally[i], points) }
+}
+
+fn pass_gap(edit tally: Tally) {
+  for edit row in tally {
+    row = arrays.map(row, points => max(points, gap_points) - gap_points)
+  }
+}
+
+// Every way to read what was typed.
+data Readings {
   heard: List<HeardWord>,
-  // `carried[i]` is the best that the heard words before number i have scored, less the gap since.
-  carried: List<Int>,
-} where heard.size > 0 and carried.size == heard.size + 1
+  word_count: Int,  // with no cuts
+  // Item i counts the marks between the first i pieces. The total comes twice, as no mark follows
+  // the last piece.
+  marks_before: List<Int>,
+}
 
-pub fn Scanner.new(heard: [Text]) -> Scanner {
-  require heard.size > 0
+fn Readings.new(typed: Words) -> Readings {
+  var heard = List<HeardWord>(), marks_before: List<Int> = [0], marks = 0
+  for word in typed {
+    for start in 0..word.size {
+      for end in start + 1..=word.size {
+        heard.push(HeardWord(word[start..end], marks_before.size - 1))
+      }
 
-  Scanner { heard: heard.map(key => HeardWord(key)), carried: List.filled(heard.size + 1, 0) }
+      if start > 0 { marks += 1 }
+      marks_before.push(marks)
+    }
+  }
+
+  marks_before.push(marks)
+  Readings { heard, word_count: typed.size, marks_before }
+}
+
+fn Readings.new_tally(self) -> Tally { List.filled(@marks_before.size - 1, no_points) }
+
+// To begin a word at a piece that follows a mark takes one more cut.
+fn Readings.cut_at(self, piece: Int) -> Int { @marks_before[piece + 1] - @marks_before[piece] }
+
+// Makes the matches that come before a heard word into ones that end with it.
+fn Readings.pair(self, word: HeardWord, gain: u8, before: Tally, edit ended: Tally) {
+  if ended.is_empty() { ended = @new_tally() }
+  cut = @cut_at(word.from)
+  edit after = ended[word.to]
+  for cuts, points in before[word.from][..@marks_before[word.from] + 1] {
+    after[cuts + cut] = max(after[cuts + cut], points + gain)
+  }
+}
+
+// Adds matches that have just ended to a tally, and returns the best one's score. Each may go on
+// from any later piece, since a typed word may be missing from the play.
+fn Readings.carry(self, ended: Tally, edit tally: Tally) -> Int {
+  if ended.is_empty() { return 0 }
+
+  var earlier = no_points
+  for i, points in ended {
+    tally[i] = better(tally[i], better(points, earlier))
+    cut = @cut_at(i)
+    for cuts in 0..=@marks_before[i] {
+      earlier[cuts + cut] = max(earlier[cuts + cut], points[cuts])
+    }
+  }
+
+  var best = 0
+  for cuts in 0..=@marks_before[ended.size] {
+    best = max(best, 100 * Int(earlier[cuts]) / (same_word_points * (@word_count + cuts)))
+  }
+
+  best
+}
+
+// Reads one language of the play from its start, and lines the heard words up with it in order
+// (a local alignment, as in Smith-Waterman). A match may run across captions and speeches. Each
+// mark, typed or in the play, is tried both as nothing and as a space.
+pub type Scanner {
+  typed: Readings,
+  carried: Tally,  // the matches so far, less the gap since each
+}
+
+pub fn Scanner.new(heard: Words) -> Scanner {
+  typed = Readings(heard)
+  Scanner { carried: typed.new_tally(), typed }
 }
 
 // Reads the next caption, and returns the score of the best match that ends in it. That's 100 if
 // all the heard words come in a row, and 0 if the caption has none of them.
 pub fn Scanner.score_next(edit self, caption: Str) -> Int {
   var best = 0
-  for word in unicode.split_where(caption, c => c.is_space() or c is '—' | '–') {
-    best = max(best, @read_word(word))
+  for word in spaced(caption) {
+    pieces = pieces_of(word) else continue
+    best = max(best, if pieces is [key] { @read_key(key) } else { @read_pieces(pieces) })
   }
-
-  100 * best / (same_word_points * @heard.size)
-}
-
-// Returns the points of the best match that ends in this word. The operator may leave out the
-// punctuation inside one, as in "dont" and "tomorrow", or type a space for it, so both are tried.
-fn Scanner.read_word(edit self, word: Str) -> Int {
-  pieces = keys(word)
-  if pieces.is_empty() { return 0 }
-  if pieces is [key] { return read_key(key, @heard, edit @carried) }
-
-  var carried_whole = copy @carried
-  var best = read_key(pieces.join(""), @heard, edit carried_whole)
-  for piece in pieces { best = max(best, read_key(piece, @heard, edit @carried)) }
-  for i, points in carried_whole { @carried[i] = max(@carried[i], points) }
 
   best
 }
 
-// Moves `carried` past one key of the play, and returns the points of the best match that it ends.
-fn read_key(key: Str, heard: [HeardWord], edit carried: [Int]) -> Int {
-  require carried.size == heard.size + 1
+// Reads a word of the play that has no mark, and returns the score of the best match that it ends.
+fn Scanner.read_key(edit self, key: Str) -> Int {
+  var ended = Tally()
+  for word in @typed.heard {
+    gain = word.points_for(key)
+    if gain > 0 { @typed.pair(word, gain, @carried, edit ended) }
+  }
 
-  var best = 0, before_this_key = 0
-  for i, word in heard {
-    points = word.points_for(key)
-    if points > 0 { best = max(best, before_this_key + points) }
+  pass_gap(edit @carried)
+  @typed.carry(ended, edit @carried)
+}
 
-    before_this_key = carried[i + 1]
-    carried[i + 1] = max(best, before_this_key - gap_points)
+// The same for a word with marks, in which any run of pieces may be a word. A match that begins at
+// one piece is put by, under the length that the whole word has reached when the match ends.
+fn Scanner.read_pieces(edit self, pieces: Word) -> Int {
+  letters = pieces.join("")
+  var same_word = List<Tally>(), same_stem = List<Tally>(), start = 0, best = 0
+
+  // The matches whose latest word can take in more pieces, as it's a gap or only shares a stem.
+  var open = @typed.new_tally()
+  for piece in pieces {
+    rest = letters.bytes[start..]
+    for word in @typed.heard {
+      if rest.starts_with(word.key) {
+        @put_by(word, same_word_points, start + word.key.size, edit same_word)
+      }
+
+      if word.stem is some(stem) and rest.starts_with(stem) {
+        @put_by(word, same_stem_points, start + stem.size, edit same_stem)
+      }
+    }
+
+    pass_gap(edit @carried)
+    keep_better(edit open, @carried)
+    end = start + piece.size
+    for length in start + 1..=end {
+      best = max(best, @typed.carry(take_at(edit same_stem, length), edit open))
+    }
+
+    keep_better(edit @carried, open)
+    best = max(best, @typed.carry(take_at(edit same_word, end), edit @carried))
+    start = end
   }
 
   best
+}
+
+fn Scanner.put_by(self, word: HeardWord, gain: u8, length: Int, edit by_length: List<Tally>) {
+  by_length.grow_to(length + 1, [])
+  @typed.pair(word, gain, @carried, edit by_length[length])
+}
+
+fn take_at(edit by_length: List<Tally>, length: Int) -> Tally {
+  if length < by_length.size { replace(edit by_length[length], []) } else { [] }
 }

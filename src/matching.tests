@@ -54,7 +54,7 @@ test "no accent, breathing or apostrophe that stands beside a word is taken for 
 }
 
 fn scores(heard: Str, captions: [Str]) -> List<Int> {
-  var scanner = Scanner(keys(heard))
+  var scanner = Scanner(words(heard))
   captions.map(caption => scanner.score_next(caption))
 }
 
@@ -78,12 +78,16 @@ test "one word of the play can't match two that were heard" {
   expect scores("ιω ιω", ["ἰώ"]) == [50]
 }
 
+test "Arabic's stretching stroke, whose key is empty, doesn't hide a word" {
+  expect scores(each("a b", "a-ـ b", "ـ-a b"), [each("a b", "a-ـ b", "a ـ-b")]) == [100]
+}
+
 // Only the last two share a stem.
-type Word = io | iou | oimoi | oimot
+type Cry = io | iou | oimoi | oimot
 
 // Tries every way of pairing heard words with spoken ones, in order, that ends with the last
 // spoken.
-fn slow_points(heard: [Word], spoken: [Word]) -> Int {
+fn slow_points(heard: [Cry], spoken: [Cry]) -> Int {
   last = spoken.size - 1
   var best = 0
   for i, word in heard {
@@ -99,11 +103,11 @@ fn slow_points(heard: [Word], spoken: [Word]) -> Int {
   best
 }
 
-type Heard = List<Word> where 1 <= it.size <= 4
-type Spoken = List<Word> where it.size <= 16
+type Heard = List<Cry> where 1 <= it.size <= 4
+type Spoken = List<Cry> where it.size <= 16
 
 test "the scanner agrees with trying every pairing" (heard: Heard, spoken: Spoken) {
-  var scanner = Scanner(heard.map(word => copy word.name))
+  var scanner = Scanner(words(heard.map(word => word.name).join(" ")))
   for at, word in spoken {
     expect scanner.score_next(word.name) == 25 * slow_points(heard, spoken[..at + 1]) / heard.size
   }

@@ -1,10 +1,10 @@
 // Parses a line into a request.
 import ./captions { of_passage, words_read }
-import ./matching
+import ./matching { Words }
 import ./play { Position, Speech }
 import ./rejection { Rejection }
 import ./script
-import ./search { Heard, Sounds, Words }
+import ./search { Heard, Sounds }
 import ./sounds
 import ./stage { Direction }
 import ./wording { are_words, passages_in, words_in }
@@ -113,7 +113,7 @@ fn parse_request(verb: Str, rest: Str) -> Request {
     }
     "LIST" => :query(:list(parse_optional_number(rest)))
     "GO" => :command(:cue(:go(parse_position(rest))))
-    "FIND" => :query(:find(:words(Words.of(matching.keys(rest)) else fail Rejection.words)))
+    "FIND" => :query(:find(:words(Words.of(matching.words(rest)) else fail Rejection.words)))
     "HEAR" => :query(:find(:sounds(Sounds.of(sounds.of_text(rest)) else fail Rejection.sounds)))
     "REPORT" => :query(:report(parse_optional_number(rest)))
     other => {

@@ -1,16 +1,13 @@
 // Finds where in the play some words that were just heard may be.
 import ./captions { Caption }
 import ./hearing { Listener }
-import ./matching { Scanner }
+import ./matching { Scanner, Words }
 import ./play { Play, Position, Speech, is_ahead, is_earlier }
 import ./ranking { Match, Shortlist }
 import ./sounds { Sound }
 
 // FIND searches by words, and HEAR by sounds.
 pub type Heard = words(Words) | sounds(Sounds)
-
-// The keys of a few words, as `matching.keys` gives them.
-pub type Words = List<Text> where 1 <= it.size <= 20
 
 pub type Sounds = List<Sound> where 1 <= it.size <= 100
 

@@ -142,6 +142,13 @@ test "a search needs a few words, and may find nothing" {
   expect desk.send("FIND {each("", "?!", "κοαξ ".repeat(21))}") == "ERR words"
 }
 
+test "each mark counts as a space toward the 20 words" {
+  mark = each("'", "-", "΄", "ˊ")
+  var desk = Desk(["{"κο".repeat(20)} | a"])
+  expect scored(edit desk, "κο{mark}".repeat(20)) == "1.1 100"
+  expect desk.send("FIND {"κο{mark}".repeat(21)}") == "ERR words"
+}
+
 table Word | accented: Str | bare: Str {
   alas     | "ἰώ"          | "ιω"
   woe      | "Οἴμοι,"      | "οιμοι"

@@ -26,6 +26,10 @@ test "a pair never spans a space or punctuation" {
   expect spoken("α{mark}ι t{mark}h γ{mark}γ") == "aithk"
 }
 
+test "a pair does span a modifier letter, though FIND takes that for a mark" {
+  expect spoken("α{each("ˊ", "ʽ")}ι") == "e"
+}
+
 test "a text doesn't repeat the sound before it" {
   expect of_text("ἰὼ ἰώ", 'i') == ['o', 'i', 'o']
   expect of_text("ἢ εἰ", 'i') == []
