@@ -23,6 +23,20 @@ test "an original of one word goes with the first caption" {
   expect divided("ἰώ | {word} {word}") == ["ἰώ|{word}", "|{word}"]
 }
 
+test "a caption ends with a sentence in German quotation marks" {
+  quoted = each("„Begrabt ihn nicht!“", "»Begrabt ihn nicht!«", "‚Begrabt ihn nicht!‘")
+  expect divided("α β γ δ | Er sagte: {quoted} Aber ich werde gehen und Erde auf ihn häufen.")
+    == ["α β|Er sagte: {quoted}", "γ δ|Aber ich werde gehen und Erde auf ihn häufen."]
+}
+
+test "a caption ends with a sentence in Arabic or Hindi" {
+  (first, second) = each(
+    ("من قتل الملك في هذا الليل؟", "لا أحد في المدينة يعرف اسم القاتل حتى هذا اليوم"),
+    ("राजा को किसने मारा था।", "नगर में कोई भी उस हत्यारे का नाम आज तक नहीं जानता है"),
+  )
+  expect divided("α | {first} {second}") == ["α|{first}", "|{second}"]
+}
+
 type Padding = Int where 0 <= it <= 54
 data Word { padding: Padding, ends_sentence: Bool }
 
