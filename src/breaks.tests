@@ -1,3 +1,5 @@
+import unicode
+
 fn broken(text: Str) -> List<Text> {
   var words = List<Text>()
   for word in text.words() { words.push(word) }
@@ -49,4 +51,39 @@ test "an extra caption is better than a break in the middle of a phrase" {
       "and far most miserably of all,",
       "before the term of my sorry life is wholly spent.",
     ]
+}
+
+// Unicode's own list, in every script and facing either way.
+fn quotation_marks() -> List<Text> {
+  bounds = unicode.property_ranges("Quotation_Mark") else panic("Unicode has this property")
+  var marks = List<Text>()
+  for range in bounds.chunks(2) {
+    for code in range[0]..=range[1] {
+      marks.push("{Char.of(u32(code)) else panic("a mark is a character")}")
+    }
+  }
+
+  marks
+}
+
+// Tells what kind of place a word's ending makes, from whether a caption ends there. A sentence's
+// end beats another that's further from the middle, and a clause's beats only the plain words.
+fn place_made_by(ending: Str) -> Boundary {
+  wins = ["", "."].map(rival => {
+    text = "{"aaaa ".repeat(4)}bbb{ending} aaaa aaaa aaaa aaaa{rival} aaaa aaaa aaaa aaaa"
+    broken(text)[0].ends_with("bbb{ending}")
+  })
+
+  if wins[1] { :sentence } else if wins[0] { :clause } else { :word }
+}
+
+test "every mark that ends a sentence or a clause does so before any quotation mark" {
+  (marks, place) = each(
+    (".!?…;\u{37e}؟؛۔।॥。！？", Boundary.sentence),
+    (",:—–·\u{387}،，、", Boundary.clause),
+    ("a-", Boundary.word),
+  )
+  closings = quotation_marks() + ["", ")", "]", "‘“"]
+  endings = marks.char_list().flat_map(mark => closings.map(closing => "{mark}{closing}"))
+  expect endings.filter(ending => place_made_by(ending) != place) == []
 }
