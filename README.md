@@ -108,6 +108,8 @@ In a report, each `PATH` line is a run of consecutive captions, with the time si
 
 A `FAST` line is a caption that had under a second, or under 60 ms a character. A showing and its resumptions are added up, without the blanks, and get one line, with the time at which the first began. A repeat is judged by itself. A caption isn't judged while it's on the screen, and while it's blanked it's judged on its time so far.
 
+A caption ends with a sentence or a clause if one is near. Each of `. ! ? … ; ؟ ؛ ۔ । ॥ 。 ！ ？` ends a sentence, and each of `, : — – · ، ， 、` a clause, even before a quotation mark that faces either way. **An abbreviation's full stop ends a sentence too,** so a caption may end with `Mr.` Use `BREAK` to mend that.
+
 A caption has up to 60 characters. The limits are 64 KiB in a line, 5,000 speeches and 2 MB in a play, 20 words in a `FIND`, 100 sounds in a `HEAR`, and 50,000 cues in a performance.
 
 ## Moving a break

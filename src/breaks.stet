@@ -71,12 +71,19 @@ table Boundary | cost: Int {
   word         | 1_000
 }
 
+// Arabic's marks are written as numbers, since they'd turn the line around in an editor.
 fn boundary_after(word: Str) -> Boundary {
-  unquoted =
-    unicode.trim_where(word, c => c is '"' | '\'' | '”' | '’' | '»' | ')' | ']' or c.is_space())
+  unquoted = unicode.trim_where(word, c => is_quotation_mark(c) or c is ')' | ']' or c.is_space())
   match unquoted.char_list().last() {
     some('.' | '!' | '?' | '…' | ';' | '\u{37e}') => :sentence  // A Greek question ends with ;.
-    some(',' | ':' | '—' | '–' | '·' | '\u{387}') => :clause
+    some('\u{61f}' | '\u{61b}' | '\u{6d4}' | '।' | '॥' | '。' | '！' | '？') => :sentence
+    some(',' | ':' | '—' | '–' | '·' | '\u{387}' | '\u{60c}' | '，' | '、') => :clause
     else => :word
   }
+}
+
+// Facing either way, since a mark that opens a quotation in one language closes it in another.
+fn is_quotation_mark(c: Char) -> Bool {
+  c is '"' | '\'' | '«' | '»' | '‘'..='\u{201f}' | '‹' | '›' | '⹂' | '\u{ff02}' | '\u{ff07}'
+    or c is '「'..='』' | '\u{301d}'..='\u{301f}' | '﹁'..='﹄' | '｢' | '｣'
 }
