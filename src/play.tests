@@ -11,6 +11,30 @@ test "the play is listed whole, or a speech at a time" {
   ) == "ERR args"
 }
 
+test "French marks that stand alone stay with their words, but BREAK can part them" {
+  var desk = Desk([])
+  quoted = "« Je suis le roi de cette ville et de ce pays entier. »"
+  after = "Et puis il est parti sans rien dire à personne !"
+  expect desk.send("ADD α β γ δ | {quoted} {after}")
+    == "CAPTION 1.1 α β γ | {quoted}\nCAPTION 1.2 δ | {after}\nOK speech 1"
+
+  said = "Le vieux roi nous a dit tous ces mots"
+  order = "partez de la ville avant la nuit » hier"
+  expect desk.send("ADD α β γ δ | {said} « {order}")
+    == "CAPTION 2.1 α β | {said}\nCAPTION 2.2 γ δ | « {order}\nOK speech 2"
+  expect desk.send("BREAK 2.1 10")
+    == "CAPTION 2.1 α β γ | {said} «\nCAPTION 2.2 δ | {order}\nOK speech 2"
+}
+
+test "a zero-width space is no word, but stays inside one" {
+  z = "\u{200b}"
+  var desk = Desk([])
+  for speech in ["α | {z}", "{z} | a"] { expect desk.send("ADD {speech}") == "ERR empty" }
+  expect desk.send("ADD α // β | Alas // {z}") == "ERR pauses"
+  expect desk.send("ADD α | Alas {z}") == "CAPTION 1.1 α | Alas\nOK speech 1"
+  expect desk.send("ADD β | Al{z}as") == "CAPTION 2.1 β | Al{z}as\nOK speech 2"
+}
+
 type Number = Int where 0 <= it <= 4
 type Step = add | insert(Number) | replace(Number) | remove(Number)
 
