@@ -87,3 +87,64 @@ test "every mark that ends a sentence or a clause does so before any quotation m
   endings = marks.char_list().flat_map(mark => closings.map(closing => "{mark}{closing}"))
   expect endings.filter(ending => place_made_by(ending) != place) == []
 }
+
+// ## Marks that stand alone
+
+table Lone    | mark: Str {
+  opening     | "«"
+  closing     | "»"
+  exclamation | "!"
+  question    | "?"
+  semicolon   | ";"
+  colon       | ":"
+}
+
+type Letters = Int where 1 <= it <= 59
+type Token = short | long(Letters) | sentence(Letters) | lone(Lone)
+
+fn Token.written(self) -> Text {
+  match self {
+    :short => "mots"
+    :long(letters) => "o".repeat(letters)
+    :sentence(letters) => "{"o".repeat(letters)}."
+    :lone(kind) => kind.mark
+  }
+}
+
+fn belong_together(left: Token, right: Token) -> Bool {
+  left is :lone(:opening) or (right is :lone(kind) and kind != :opening)
+}
+
+test "a lone mark is parted from its word only if they can't fit one caption" (
+  tokens: List<Token>,
+) {
+  words = tokens.map(token => token.written())
+  var start = 0
+  for run in into_runs(words) {
+    end = start + run.size
+    if end < tokens.size and belong_together(tokens[end - 1], tokens[end]) {
+      // Either the two are too wide, or they are with the others that have to stay with them.
+      var first = end - 1
+      while first > start and belong_together(tokens[first - 1], tokens[first]) { first -= 1 }
+      expect words[first..end + 1].join(" ").char_count() > 60
+    }
+
+    start = end
+  }
+}
+
+test "wherever a sentence ends, a lone mark after it goes into the same caption" {
+  marks = each("»", "!", "! »", "» »", "\u{a0}»", "\u{37e}")
+  first = "{"mots ".repeat(each(4..=9))}fin. {marks}"
+  expect broken("{first} {"puis ".repeat(8)}")[0] == first
+}
+
+test "a lone » ends a sentence only if the word before it does" {
+  expect broken("il a dit « les mots » et puis il est parti sans rien dire à personne")[0]
+    == "il a dit « les mots » et puis il"
+}
+
+test "a mark that can't fit with its word goes with its other neighbor" {
+  word = "o".repeat(59)
+  expect broken("dit « {word} » hier") == ["dit «", word, "» hier"]
+}

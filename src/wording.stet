@@ -18,7 +18,12 @@ pub spec fn is_gap(code: Int) -> Bool {
     or (0x2000 <= code <= 0x200a and code != 0x2007)
 }
 
-pub spec fn is_ink(code: Int) -> Bool { not is_gap(code) and code is not 0xa0 | 0x2007 | 0x202f }
+// Neither a no-break space nor a character that only joins or parts its neighbors can be seen.
+pub spec fn is_ink(code: Int) -> Bool {
+  not is_gap(code)
+    and code is not 0xa0 | 0x2007 | 0x202f
+    and code is not 0xad | 0x200b..=0x200d | 0x2060 | 0xfeff
+}
 
 spec fn is_word(codes: [Int]) -> Bool {
   codes.any(code => is_ink(code)) and not codes.any(code => is_gap(code))
