@@ -2,6 +2,7 @@
 
 ## Open questions
 - Should a check wait however long another connection's commands take, if they were all sent before it? One write can hold hours of them for a slow disk, so after a minute it's taken for a connection that "keeps sending", and the check gets `ERR busy`.
+- Should `».`, `»,` or `?!` standing alone stay with the word before it, as a lone `»` does? The ticket names only single marks, so one of these can still begin a caption.
 
 ## Rules that must always hold
 1. Searching, by `FIND` or by `HEAR`, never changes the caption that the audience sees.
@@ -25,6 +26,7 @@
 ## Other rules
 - A caption has up to 60 characters, and needs 60 ms a character, but at least a second.
 - Until `BREAK` moves its end, a caption ends with a sentence or a clause if one is near, and otherwise a passage's captions are about even. A caption never spans two speeches.
+- A mark is still lone with no-break spaces or invisible characters on it, and Greek's question mark counts as `;`. If a word and several lone marks can't all fit one caption, the first gets as many as fit.
 - Words are never cut, so a translation with a word of over 60 characters is refused. A no-break space holds two words together, and a language without spaces needs some added. Characters are Unicode code points.
 - A pause at either end of a speech, or next to another, is ignored. There's no way to put `|` or `//` in the text itself.
 - A speech is paired only at its pauses. Between them, the original is shared among the captions in proportion to their words. So in 80 lines without a pause, a search may be two to six captions out and still score 100.

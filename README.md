@@ -110,6 +110,8 @@ A `FAST` line is a caption that had under a second, or under 60 ms a character. 
 
 A caption ends with a sentence or a clause if one is near. Each of `. ! ? … ; ؟ ؛ ۔ । ॥ 。 ！ ？` ends a sentence, and each of `, : — – · ، ， 、` a clause, even before a quotation mark that faces either way. **An abbreviation's full stop ends a sentence too,** so a caption may end with `Mr.` Use `BREAK` to mend that.
 
+A lone `»`, `!`, `?`, `;` or `:` stays with the word before it, and a lone `«` with the word after it, unless a pause comes between them or they can't fit one caption. A sentence that ends `. »` ends after the `»`. These marks still count as words for the original's share and for `BREAK`, which may part them. A word made only of no-break spaces, U+00AD, U+200B to U+200D, U+2060 and U+FEFF is no word, in either language. A saved speech keeps its captions until it's replaced.
+
 A caption has up to 60 characters. The limits are 64 KiB in a line, 5,000 speeches and 2 MB in a play, 20 words in a `FIND`, 100 sounds in a `HEAR`, and 50,000 cues in a performance.
 
 ## Moving a break
@@ -171,7 +173,7 @@ A *slip* is one sound added, dropped or changed. A caption is scored by the fewe
 ## What's proved
 
 - **Searching never changes the screen.** A line that begins with `FIND` or `HEAR` is taken as a search or refused, and a search changes nothing that's saved.
-- **Captions keep the translation.** A speech's captions have just the words that were typed after the `|`, in order. None runs past a `//`, is empty or has over 60 characters. That they keep the original's words too is only tested.
+- **Captions keep the translation.** A speech's captions have just the words that were typed after the `|`, in order. None runs past a `//`, has over 60 characters, or has only spaces and the invisible characters listed above. That they keep the original's words too is only tested.
 - **Moving a break never loses, adds or reorders a word, in either language,** and takes none across a pause. The caption gets the number of words that was asked for, and only it and the next one change. Every caption keeps its position and still fits. Where the original is cut is only tested.
 - **In preparation, a break can be moved** unless there's no such caption, or one of the reasons given for `ERR break` applies. A refused move changes nothing.
 - **Between equally good matches, the nearest one ahead wins.** `FIND` and `HEAR` each score every caption, and choose the best eight matches, best first and none twice. Which captions match, and with what score, is only tested, apart from `HEAR`'s 100.

@@ -39,14 +39,19 @@ fn first_run_size(words: [Text], width_left: Int) -> Size {
   require words.size > 0 and words[0].char_count() <= max_width
   claim 1 <= result <= words.size and width_of(words[..result]) <= max_width
 
-  var best_size = 1, best_cost = Int.max_value(), width = -1
+  var best_size = 1, best_cost = Int.max_value(), width = -1, boundary = Boundary.word
   for at, word in words {
     invariant width == width_of(words[..at]) and width <= max_width
 
     width += word.char_count() + 1
     if width > max_width { return best_size }
 
-    cost = cost_of_break(word, width, width_left)
+    // A lone » closes whatever the word before it ended.
+    if visible(word) != "»" { boundary = boundary_after(word) }
+
+    // If every break that fits would part a mark from its word, the latest wins.
+    is_tied = words.get(at + 1) is some(next) and stay_together(word, next)
+    cost = if is_tied { Int.max_value() } else { cost_of_break(boundary, width, width_left) }
     if cost <= best_cost {
       best_size = at + 1
       best_cost = cost
@@ -56,11 +61,24 @@ fn first_run_size(words: [Text], width_left: Int) -> Size {
   words.size
 }
 
-// How badly it reads to end a caption of this width with this word. `width_left` includes it.
-fn cost_of_break(word: Str, width: Int, width_left: Int) -> Int {
+// French sets these marks off with a space.
+fn stay_together(word: Text, next: Text) -> Bool {
+  (visible(word) == "«" or visible(next) is "»" | "!" | "?" | ";" | "\u{37e}" | ":")
+    and fits([word, next])
+}
+
+fn visible(word: Str) -> Str { unicode.trim_where(word, c => is_blank(c)) }
+
+// A space, or a character that only says how the ones beside it are joined.
+pub fn is_blank(c: Char) -> Bool {
+  c.is_space() or c is '\u{ad}' | '\u{200b}'..='\u{200d}' | '\u{2060}' | '\u{feff}'
+}
+
+// How badly it reads to end a caption of this width at this boundary. `width_left` includes it.
+fn cost_of_break(boundary: Boundary, width: Int, width_left: Int) -> Int {
   leaves_scrap = min(width, width_left - width) < scrap_width
-  boundary: Boundary = if leaves_scrap { :word } else { boundary_after(word) }
-  (width - even_width(width_left)).pow(2) + boundary.cost
+  counts_as: Boundary = if leaves_scrap { :word } else { boundary }
+  (width - even_width(width_left)).pow(2) + counts_as.cost
 }
 
 // A cost is weighed against the square of the distance from an even width, so punctuation wins

@@ -1,5 +1,5 @@
 // Reads a speech as the operator writes it: `original | translation`, with `//` at each pause.
-import ./breaks { max_width }
+import ./breaks { is_blank, max_width }
 import ./rejection { Rejection }
 import ./wording { passages_in, decoded, words_in }
 
@@ -73,8 +73,8 @@ fn words(text: Str) -> List<Text> {
       .map(done => codes_of(done))
       .filter(word => word.any(code => wording.is_ink(code)))
 
-    prove part.any(c => not c.is_space()) == codes_of(part).any(code => wording.is_ink(code))
-    if part.any(c => not c.is_space()) {
+    prove part.any(c => not is_blank(c)) == codes_of(part).any(code => wording.is_ink(code))
+    if part.any(c => not is_blank(c)) {
       word = Text.from_chars(part)
       prove utf8_chars(word) == codes_of(part)
       found.push(word)

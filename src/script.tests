@@ -21,6 +21,13 @@ test "any space but a no-break space ends a word" {
   expect translations("α |  a\tb\u{2003}c\u{a0}! \u{a0} ") == ["a+b+c\u{a0}!"]
 }
 
+test "a word of nothing but invisible characters is no word, in either language" {
+  blanks = "\u{ad}\u{200b}\u{200c}\u{200d}\u{2060}\u{feff}\u{a0}\u{2007}\u{202f}"
+  blank = each(blanks, blanks.repeat(7), "{blanks.char_list()[each(0..9)]}")
+  expect parse_speech("{blank} α {blank} | {blank} // a{blank.first_bytes(3)} {blank}")
+    == [Passage { original: ["α"], translation: ["a{blank.first_bytes(3)}"] }]
+}
+
 test "a speech needs both languages, with the same pauses" {
   expect parse_speech(each("", "α", "α | a | b")) fails :pair
   expect parse_speech(each("|", "α |", "| a", "α | //", "α | \u{a0}")) fails :empty
