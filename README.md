@@ -202,5 +202,5 @@ Two of the rules are also checked on every change, which isn't saved if it break
 All the rest, which includes:
 - scores (against trying every pairing of words, every reading of their marks, and every stretch of sounds), that typing a mark never lowers a score, the table of sounds, where captions break, and the original's share after `BREAK` (against dividing the speech that way at first)
 - several operators at once, and that the recorded times match the screen's when the clock is corrected or a cue waits for a slow save
-- that confirmed edits and cues survive a crash or a power failure, that a check is final or gives up, that cues and searches don't wait for another connection's check, and that a projector shows only what was saved
+- that confirmed edits and cues survive a crash or a power failure, that a check is final for what other connections have sent, or else gives up, that cues and searches don't wait for another connection's check, and that a projector shows only what was saved
 - on the built server, the largest play, that requests are answered as memory runs short, and that cues and searches go on when the store's memory fills up during a performance. A full disk is only simulated, and there a cue is refused.
