@@ -1,5 +1,4 @@
 // Scores how well the words that the operator heard match a stretch of the play.
-import arrays
 import text_search
 import unicode
 
@@ -167,7 +166,7 @@ fn keep_better(edit tally: Tally, other: Tally) {
 
 fn pass_gap(edit tally: Tally) {
   for edit row in tally {
-    row = arrays.map(row, points => max(points, gap_points) - gap_points)
+    for edit points in row { points = max(points, gap_points) - gap_points }
   }
 }
 
@@ -240,7 +239,7 @@ fn Readings.carry(self, ended: Tally, edit tally: Tally) -> Int {
 pub type Scanner {
   typed: Readings,
   carried: Tally,  // the matches so far, less the gap since each
-}
+} where typed.heard.size > 0 and carried.size == typed.marks_before.size - 1
 
 pub fn Scanner.new(heard: Words) -> Scanner {
   typed = Readings(heard)
