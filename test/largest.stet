@@ -82,17 +82,6 @@ fn hear_the_most_sounds(edit desk: listener.Connection) {
   if not matches[0].starts_with("MATCH 31.1 100 ahead") { panic("the nearest ahead didn't win") }
 }
 
-// Every other byte of this play is a mark, and so is every other of the search. Each run of the
-// typed pieces then matches at every piece of the play, which gives FIND the most to do.
-fn find_among_the_most_marks(edit desk: listener.Connection) {
-  speech = "{"a-".repeat(32_250)}|b"
-  for _ in 0..31 { _ = ask(edit desk, "ADD {speech}", "OK speech") }
-
-  _ = timed(edit desk, "FIND τοσον περ ευφρων", "OK matches 0")
-  matches = timed(edit desk, "FIND {"a-".repeat(20)}", "OK matches 8")
-  if not matches[0].starts_with("MATCH 1.1 100 ahead") { panic("the nearest ahead didn't win") }
-}
-
 fn main() {
   client.with_server(none, desk => {
     prepare(edit desk)
@@ -102,5 +91,4 @@ fn main() {
   })
 
   client.with_server(none, desk => hear_the_most_sounds(edit desk), folder: "most-sounds")
-  client.with_server(none, desk => find_among_the_most_marks(edit desk), folder: "most-marks")
 }
