@@ -173,7 +173,7 @@ A *slip* is one sound added, dropped or changed. A caption is scored by the fewe
 ## What's proved
 
 - **Searching never changes the screen.** A line that begins with `FIND` or `HEAR` is taken as a search or refused, and a search changes nothing that's saved.
-- **Captions keep the translation.** A speech's captions have just the words that were typed after the `|`, in order. None runs past a `//`, has over 60 characters, or has only spaces and the invisible characters listed above. That they keep the original's words too is only tested.
+- **Captions keep the translation.** When a speech is entered, its captions have just the words that were typed after the `|`, in order. None runs past a `//`, has over 60 characters, or has only spaces and the invisible characters listed above. That they keep the original's words too is only tested.
 - **Moving a break never loses, adds or reorders a word, in either language,** and takes none across a pause. The caption gets the number of words that was asked for, and only it and the next one change. Every caption keeps its position and still fits. Where the original is cut is only tested.
 - **In preparation, a break can be moved** unless there's no such caption, or one of the reasons given for `ERR break` applies. A refused move changes nothing.
 - **Between equally good matches, the nearest one ahead wins.** `FIND` and `HEAR` each score every caption, and choose the best eight matches, best first and none twice. Which captions match, and with what score, is only tested, apart from `HEAR`'s 100.
