@@ -1,9 +1,5 @@
 # Notes
 
-## Open questions
-- Should a check wait however long another connection's commands take, if they were all sent before it? One write can hold hours of them for a slow disk, so after a minute it's taken for a connection that "keeps sending", and the check gets `ERR busy`.
-- Should `».`, `»,` or `?!` standing alone stay with the word before it, as a lone `»` does? The ticket names only single marks, so one of these can still begin a caption.
-
 ## Rules that must always hold
 1. Searching, by `FIND` or by `HEAR`, never changes the caption that the audience sees.
 2. A caption never runs past a marked dramatic pause.
@@ -50,5 +46,5 @@
 - A request that runs out of memory gets `ERR busy`, or `ERR unsure` if the store had begun to save it. `INSERT` and `REMOVE` need room for a copy of all the later speeches, so shorten a play that fills the memory from its end.
 - A showing and its resumptions are judged together, on the machine's clock, and a true repeat is judged by itself. A caption isn't judged while it's on the screen, and while it's blanked it's judged on its time so far. If the clock was set back so that any one part ended before it began, the whole isn't judged. Time while the server was down counts as time on the screen.
 - Reports are kept for good, with the positions and the text that the play had on the night. They're worked out from the saved cues, so today's rules apply to every performance.
-- What a projector sends is ignored, and one that falls behind skips to the present screen. Once it closes its sending side it has gone, and its connection is closed.
+- What a projector sends is ignored. One that stops reading is later sent the captions that the network's buffers had room for, which can be hundreds, and only then the present screen. Once it closes its sending side it has gone, and its connection is closed.
 - Everyone with the token shares one stage. A projector uses the operator's token, so whoever holds that machine can cue and edit.

@@ -76,7 +76,7 @@ The operator types the lines that begin with `>`.
 
 A request is one line of UTF-8, and its command may be in either case. A reply is any number of tagged lines, and then one that's `OK …` or `ERR word explanation`. A refused request changes nothing. After `ERR unsure`, or no reply at all, check with `STATUS` or `LIST` before you send it again. A position such as `12.3` is speech 12's third caption.
 
-`STATUS`, `LIST` and `REPORT` are final for every whole line that had reached the server from a logged-in connection, open or closed: the reply shows that command's effect, or it's never carried out. **A line that's still on the network is beyond any check.** If another connection keeps sending, or leaves its replies unread, a check may get `ERR busy`, and then tells you nothing.
+`STATUS`, `LIST` and `REPORT` are final for every whole line that had reached the server from a logged-in connection, open or closed: the reply shows that command's effect, or it's never carried out. **A line that's still on the network is beyond any check.** If another connection keeps sending, or leaves its replies unread, a check may get `ERR busy`, and then tells you nothing. It also gives up after a minute, even on commands that were all sent before it.
 
 | Command | What it does |
 |-|-|
@@ -110,7 +110,7 @@ A `FAST` line is a caption that had under a second, or under 60 ms a character. 
 
 A caption ends with a sentence or a clause if one is near. Each of `. ! ? … ; ؟ ؛ ۔ । ॥ 。 ！ ？` ends a sentence, and each of `, : — – · ، ， 、` a clause, even before a quotation mark that faces either way. **An abbreviation's full stop ends a sentence too,** so a caption may end with `Mr.` Use `BREAK` to mend that.
 
-A lone `»`, `!`, `?`, `;` or `:` stays with the word before it, and a lone `«` with the word after it, unless a pause comes between them or they can't fit one caption. A sentence that ends `. »` ends after the `»`. These marks still count as words for the original's share and for `BREAK`, which may part them. A word made only of no-break spaces, U+00AD, U+200B to U+200D, U+2060 and U+FEFF is no word, in either language. A saved speech keeps its captions until it's replaced.
+A lone `»`, `!`, `?`, `;` or `:` stays with the word before it, and a lone `«` with the word after it, unless a pause comes between them or they can't fit one caption. Only single marks are lone, so `».` can begin a caption, unless a no-break space comes before it. A sentence that ends `. »` ends after the `»`. These marks still count as words for the original's share and for `BREAK`, which may part them. A word made only of no-break spaces, U+00AD, U+200B to U+200D, U+2060 and U+FEFF is no word, in either language. A saved speech keeps its captions until it's replaced.
 
 A caption has up to 60 characters. The limits are 64 KiB in a line, 5,000 speeches and 2 MB in a play, 20 words in a `FIND`, 100 sounds in a `HEAR`, and 50,000 cues in a performance.
 

@@ -74,8 +74,9 @@ fn converse(edit connection: listener.Connection) {
   }
 }
 
-// Sends what the audience should see, and again whenever that changes. A projector that falls
-// behind skips to the present, and whatever is typed at it is ignored.
+// Sends what the audience should see, and again whenever that changes. Whatever is typed at a
+// projector is ignored. One that stops reading is still sent each change until the network's
+// buffers are full, which can take hundreds of cues, and only misses the changes after that.
 fn project(edit connection: listener.Connection) {
   // A projector is sent nothing but the screen that it has just read from the database.
   claim before listener.Connection.send(_, sent) {
