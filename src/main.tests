@@ -54,6 +54,20 @@ test "the operator stays connected through slips and a long interval" {
   })
 }
 
+test "a line may have 64 KiB, and no part of a longer one is carried out" {
+  with_server(() => {
+    for line in ["ADD one | one", "ADD two | two", "START"] { _ = send("desk", line) }
+    expect first_line(send("desk", "NEXT{" ".repeat(65_532)}")) == "SHOW 1.1 one"
+
+    spaces = " ".repeat(65_536)
+    for line in ["NEXT{" ".repeat(65_533)}", "{spaces}NEXT", "{spaces}WATCH"] {
+      expect send("desk", line) == "ERR long the line is too long, so split the speech"
+    }
+
+    expect send("desk", "STATUS") == "SHOW 1.1 one\nCOMING 2.1 two | two\nOK performance 1"
+  })
+}
+
 test "a speech is divided at its pauses, and survives a power failure" {
   with_server(() => {
     expect send("desk", "ADD ἰὼ ἰώ // τί φῶ; | Alas! // What can I say?") == """

@@ -26,6 +26,34 @@ test "French marks that stand alone stay with their words, but BREAK can part th
     == "CAPTION 2.1 α β γ | {said} «\nCAPTION 2.2 δ | {order}\nOK speech 2"
 }
 
+test "a pause parts a lone mark from its word" {
+  var desk = Desk([])
+  expect desk.send("ADD α // β | Hélas // !")
+    == "CAPTION 1.1 α | Hélas //\nCAPTION 1.2 β | !\nOK speech 1"
+  expect desk.send("ADD α // β | « // Hélas")
+    == "CAPTION 2.1 α | « //\nCAPTION 2.2 β | Hélas\nOK speech 2"
+}
+
+test "two marks together can begin a caption, unless a no-break space comes before them" {
+  var desk = Desk([])
+  order = "Le roi nous a dit hier soir « ne touchez jamais à ce corps"
+  after = "Puis il est rentré dans le palais avec tous ses gardes."
+  expect desk.send("ADD α | {order} ». {after}")
+    == "CAPTION 1.1 α | {order}\nCAPTION 1.2 | ». {after}\nOK speech 1"
+  expect desk.send("REPLACE 1 α | {order}\u{a0}». {after}") == """
+    CAPTION 1.1 α | Le roi nous a dit hier soir « ne touchez jamais à ce
+    CAPTION 1.2 | corps\u{a0}». Puis il est rentré dans
+    CAPTION 1.3 | le palais avec tous ses gardes.
+    OK speech 1
+    """
+}
+
+test "a character that changes the text's direction is refused" {
+  var desk = Desk([])
+  expect desk.send("ADD α | a{each("\u{202e}", "\u{200f}")}b") == "ERR text"
+  expect desk.send("LIST") == "OK speeches 0"
+}
+
 test "a zero-width space is no word, but stays inside one" {
   z = "\u{200b}"
   var desk = Desk([])
@@ -106,6 +134,21 @@ test "BREAK ends a caption after that many words, and naming the same break chan
       OK speech 1
       """
   }
+}
+
+test "an abbreviation ends a caption, and BREAK mends that" {
+  var desk = Desk([])
+  speech = "α | I have long been waiting for Mr. Creon and his guards to come to the gate"
+  expect desk.send("ADD {speech}") == """
+    CAPTION 1.1 α | I have long been waiting for Mr.
+    CAPTION 1.2 | Creon and his guards to come to the gate
+    OK speech 1
+    """
+  expect desk.send("BREAK 1.1 8") == """
+    CAPTION 1.1 α | I have long been waiting for Mr. Creon
+    CAPTION 1.2 | and his guards to come to the gate
+    OK speech 1
+    """
 }
 
 test "a break moves the other way too, and can be put back" {

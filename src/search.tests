@@ -136,6 +136,17 @@ test "a word is found with punctuation that the play doesn't have, but not with 
   expect scored(edit desk, words) == found
 }
 
+test "a no-break space divides two words, and a soft hyphen doesn't" {
+  (words, found) = each(
+    ("strong men", "1.1 100"),
+    ("strongmen", "1.1 50"),
+    ("tomorrow", "2.1 100"),
+    ("to morrow", ""),
+  )
+  var desk = Desk(["α | strong\u{a0}men", "β | to\u{ad}morrow"])
+  expect scored(edit desk, words) == found
+}
+
 test "a search needs a few words, and may find nothing" {
   var desk = agamemnon()
   expect desk.send("FIND {"κοαξ ".repeat(20)}") == "OK matches 0"
@@ -243,6 +254,12 @@ test "HEAR finds the original by its modern sounds, and doesn't search the trans
     ("το δε ευ νικάτω", "1.2 100 ahead, 3.2 100 ahead, 2.1 81 ahead"),
   )
   var desk = choral_ode()
+  expect hear(edit desk, words) == found
+}
+
+test "joining two words changes their sounds if it makes a pair of letters" {
+  (words, found) = each(("το υδωρ", "1.1 100 ahead"), ("toidor", "1.1 100 ahead"), ("τουδωρ", ""))
+  var desk = Desk(["τὸ ὕδωρ | the water"])
   expect hear(edit desk, words) == found
 }
 
