@@ -1,114 +1,6 @@
-// Scores how well the words that the operator heard match a stretch of the play.
-import text_search
+// Scores how well the words that the operator typed match a stretch of the play, for FIND.
 import unicode
-
-// ## Keys
-
-// A word's keys, which are its pieces between the marks inside it.
-pub type Word = List<Text> where it.size > 0
-
-// Returns a text's words as FIND reads them.
-pub fn words(text: Str) -> List<Word> { spaced(text).filter_map(word => pieces_of(word)) }
-
-// Only a space or a dash is sure to end a word.
-fn spaced(text: Str) -> List<Str> {
-  unicode.split_where(text, c => c.is_space() or c is '—' | '–')
-}
-
-fn pieces_of(word: Str) -> Word? {
-  var pieces = keys(word, modifiers: :separator)
-  pieces.retain(key => not key.is_empty())  // Arabic's stretching stroke folds to nothing.
-  Word.of(pieces)
-}
-
-// Returns the runs of letters in a text, in the form that's compared: without case, accents,
-// breathings or iota subscripts. `text_search.fold` spells such letters as ł, œ and ß plainly, but
-// wouldn't do by itself, as it leaves polytonic Greek alone.
-pub fn keys(text: Str, modifiers: Role = :ignored) -> List<Text> {
-  bare_words(text, modifiers).map(word => text_search.fold(word))
-}
-
-fn bare_words(text: Str, modifiers: Role) -> List<Text> {
-  claim result == keys_of(without_marks(unicode.nfkd(text).chars.remaining()), modifiers)
-
-  decomposed = unicode.nfkd(text)
-  var found = List<Text>(), key = ""
-  spec var done: List<Char> = []
-  for c in decomposed.chars {
-    invariant done + _rest.chars.remaining() == decomposed.chars.remaining()
-    invariant found == progress(without_marks(done), modifiers).found
-      and key == progress(without_marks(done), modifiers).key
-
-    prove without_marks(done + [c])
-      == if unicode.category(c) is :nonspacing_mark {
-        without_marks(done)
-      } else {
-        without_marks(done) + [c]
-      }
-
-    spec done = done + [c]
-    match role_of(c, modifiers) {
-      :letter => key.push_char(unicode.fold_char(c))
-      :ignored => {}
-      :separator => if not key.is_empty() { found.push(replace(edit key, "")) }
-    }
-  }
-
-  if not key.is_empty() { found.push(key) }
-  found
-}
-
-pub type Role = letter | ignored | separator
-
-// Some editions mark an elision with this, which Unicode calls a letter.
-const letter_apostrophe: Char = '\u{2bc}'
-
-// Some write a breathing or an accent as one of these, such as ʽ, and many count as letters too.
-// FIND takes them for marks, and HEAR ignores them.
-fn is_spacing_modifier(c: Char) -> Bool { c is '\u{2b9}'..='\u{2ff}' }
-
-fn role_of(c: Char, modifiers: Role) -> Role {
-  if unicode.category(c) is :nonspacing_mark { return :ignored }
-  if c == letter_apostrophe { return :separator }
-  if is_spacing_modifier(c) { return modifiers }
-  if unicode.is_letter(c) or unicode.is_digit(c) { return :letter }
-  if unicode.is_default_ignorable(c) { :ignored } else { :separator }
-}
-
-// Leaving out accents never changes a text's keys, which are all that a search compares.
-pub proof fn accents_are_ignored(a: Str, b: Str, modifiers: Role) {
-  claim if without_marks(unicode.nfkd(a).chars.remaining())
-      == without_marks(unicode.nfkd(b).chars.remaining()) {
-    keys(a, modifiers) == keys(b, modifiers)
-  }
-}
-
-// Once a text is decomposed, each accent, breathing or iota subscript is a mark of its own.
-spec fn without_marks(chars: [Char]) -> [Char] {
-  chars.filter(c => unicode.category(c) is not :nonspacing_mark)
-}
-
-spec data Progress { found: List<List<u8>>, key: List<u8> }
-
-spec fn Progress.finished(self) -> List<List<u8>> {
-  if @key.size == 0 { @found } else { @found + [@key] }
-}
-
-spec fn keys_of(chars: [Char], modifiers: Role) -> List<List<u8>> {
-  progress(chars, modifiers).finished()
-}
-
-spec fn progress(chars: [Char], modifiers: Role) -> Progress {
-  c = chars.last() else return Progress { found: [], key: [] }
-  before = progress(chars[..chars.size - 1], modifiers)
-  match role_of(c, modifiers) {
-    :letter => Progress { ..before, key: before.key + "{unicode.fold_char(c)}" }
-    :ignored => before
-    :separator => Progress { found: before.finished(), key: [] }
-  }
-}
-
-// ## Scores
+import ./letters { Word }
 
 const same_word_points = 4
 const same_stem_points = 2
@@ -250,8 +142,8 @@ pub fn Scanner.new(heard: Words) -> Scanner {
 // all the heard words come in a row, and 0 if the caption has none of them.
 pub fn Scanner.score_next(edit self, caption: Str) -> Int {
   var best = 0
-  for word in spaced(caption) {
-    pieces = pieces_of(word) else continue
+  for word in letters.spaced(caption) {
+    pieces = Word.of(letters.find_keys(word)) else continue
     best = max(best, if pieces is [key] { @read_key(key) } else { @read_pieces(pieces) })
   }
 
@@ -273,13 +165,13 @@ fn Scanner.read_key(edit self, key: Str) -> Int {
 // The same for a word with marks, in which any run of pieces may be a word. A match that begins at
 // one piece is put by, under the length that the whole word has reached when the match ends.
 fn Scanner.read_pieces(edit self, pieces: Word) -> Int {
-  letters = pieces.join("")
+  whole = pieces.join("")
   var same_word = List<Tally>(), same_stem = List<Tally>(), start = 0, best = 0
 
   // The matches whose latest word can take in more pieces, as it's a gap or only shares a stem.
   var open = @typed.new_tally()
   for piece in pieces {
-    rest = letters.bytes[start..]
+    rest = whole.bytes[start..]
     for word in @typed.heard {
       if rest.starts_with(word.key) {
         @put_by(word, same_word_points, start + word.key.size, edit same_word)

@@ -1,5 +1,6 @@
 // Parses a line into a request.
 import ./captions { of_passage, words_read }
+import ./letters
 import ./matching { Words }
 import ./play { Position, Speech }
 import ./rejection { Rejection }
@@ -113,7 +114,7 @@ fn parse_request(verb: Str, rest: Str) -> Request {
     }
     "LIST" => :query(:list(parse_optional_number(rest)))
     "GO" => :command(:cue(:go(parse_position(rest))))
-    "FIND" => :query(:find(:words(Words.of(matching.words(rest)) else fail Rejection.words)))
+    "FIND" => :query(:find(:words(Words.of(letters.words(rest)) else fail Rejection.words)))
     "HEAR" => :query(:find(:sounds(Sounds.of(sounds.of_text(rest)) else fail Rejection.sounds)))
     "REPORT" => :query(:report(parse_optional_number(rest)))
     other => {

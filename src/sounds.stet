@@ -1,6 +1,6 @@
 // Reads Greek or Latin letters as the sounds of modern Greek. Sounds that are easily confused in
 // the open air, such as t and d, count as one.
-import ./matching
+import ./letters
 
 // A sound is written as its Latin letter, and th as θ. Any other letter or digit stands for itself.
 pub type Sound = Char
@@ -9,7 +9,7 @@ pub type Sound = Char
 // That includes `previous`, which is the sound just before the text.
 pub fn of_text(text: Str, previous: Sound? = none) -> List<Sound> {
   var found = List<Sound>(), latest = previous
-  for word in matching.keys(text) {
+  for word in letters.hear_keys(text) {
     for sound in of_word(word.char_list()) {
       if latest != sound { found.push(sound) }
       latest = sound
@@ -19,22 +19,24 @@ pub fn of_text(text: Str, previous: Sound? = none) -> List<Sound> {
   found
 }
 
-// Texts with the same keys sound alike, so `matching.accents_are_ignored` holds of sounds too.
+// Texts with the same keys sound alike, so `letters.accents_are_ignored` holds of sounds too.
 pub proof fn only_keys_are_heard(a: Str, b: Str, previous: Sound?) {
-  claim if matching.keys(a) == matching.keys(b) { of_text(a, previous) == of_text(b, previous) }
+  claim if letters.hear_keys(a) == letters.hear_keys(b) {
+    of_text(a, previous) == of_text(b, previous)
+  }
 }
 
-fn of_word(letters: [Char]) -> List<Sound> {
+fn of_word(key: [Char]) -> List<Sound> {
   var found = List<Sound>(), at = 0
-  while at < letters.size {
-    if letters.get(at + 1) is some(next) and of_pair(letters[at], next) is some(spoken) {
+  while at < key.size {
+    if key.get(at + 1) is some(next) and of_pair(key[at], next) is some(spoken) {
       for sound in spoken.chars { found.push(sound) }
       at += 2
     } else {
-      if of_letter(letters[at]) is some(spoken) {
+      if of_letter(key[at]) is some(spoken) {
         for sound in spoken.chars { found.push(sound) }
       } else {
-        found.push(letters[at])
+        found.push(key[at])
       }
 
       at += 1
