@@ -1,5 +1,5 @@
-fn scores(heard: Str, captions: [Str]) -> List<Int> {
-  var scanner = Scanner(letters.words(heard))
+fn scores(typed: Str, captions: [Str]) -> List<Int> {
+  var scanner = Scanner(letters.words(typed))
   captions.map(caption => scanner.score_next(caption))
 }
 
@@ -19,7 +19,7 @@ test "a phrase that spans captions scores where it ends" {
   expect scores("b c", ["a b", "", "c d", "e"]) == [50, 0, 100, 0]
 }
 
-test "one word of the play can't match two that were heard" {
+test "one word of the play can't match two that were typed" {
   expect scores("ιω ιω", ["ἰώ"]) == [50]
 }
 
@@ -30,31 +30,31 @@ test "Arabic's stretching stroke, whose key is empty, doesn't hide a word" {
 // Only the last two share a stem.
 type Cry = io | iou | oimoi | oimot
 
-// Tries every way of pairing heard words with spoken ones, in order, that ends with the last
+// Tries every way of pairing typed words with spoken ones, in order, that ends with the last
 // spoken.
-fn slow_points(heard: [Cry], spoken: [Cry]) -> Int {
+fn slow_points(typed: [Cry], spoken: [Cry]) -> Int {
   last = spoken.size - 1
   var best = 0
-  for i, word in heard {
+  for i, word in typed {
     is_near = word is :oimoi | :oimot and spoken[last] is :oimoi | :oimot
     if word != spoken[last] and not is_near { continue }
     points = if word == spoken[last] { 4 } else { 2 }
     best = max(best, points)
     for end in 1..=last {
-      best = max(best, slow_points(heard[..i], spoken[..end]) - (last - end) + points)
+      best = max(best, slow_points(typed[..i], spoken[..end]) - (last - end) + points)
     }
   }
 
   best
 }
 
-type Heard = List<Cry> where 1 <= it.size <= 4
+type Typed = List<Cry> where 1 <= it.size <= 4
 type Spoken = List<Cry> where it.size <= 16
 
-test "the scanner agrees with trying every pairing" (heard: Heard, spoken: Spoken) {
-  var scanner = Scanner(letters.words(heard.map(word => word.name).join(" ")))
+test "the scanner agrees with trying every pairing" (typed: Typed, spoken: Spoken) {
+  var scanner = Scanner(letters.words(typed.map(word => word.name).join(" ")))
   for at, word in spoken {
-    expect scanner.score_next(word.name) == 25 * slow_points(heard, spoken[..at + 1]) / heard.size
+    expect scanner.score_next(word.name) == 25 * slow_points(typed, spoken[..at + 1]) / typed.size
   }
 }
 
@@ -89,22 +89,22 @@ fn plain_spellings(phrase: [(Piece, Joint)]) -> List<Text> {
 type Mark = Int where 0 <= it < marks.size
 
 test "each mark, typed or in the play, is nothing or a space, whichever is better for the caption" (
-  heard: Phrase,
+  typed: Phrase,
   first: Phrase,
   second: Phrase,
   mark: Mark,
 ) {
   var best = [0, 0]
-  for typed in plain_spellings(heard) {
+  for spelling in plain_spellings(typed) {
     for earlier in plain_spellings(first) {
       for later in plain_spellings(second) {
-        for i, score in scores(typed, [earlier, later]) { best[i] = max(best[i], score) }
+        for i, score in scores(spelling, [earlier, later]) { best[i] = max(best[i], score) }
       }
     }
   }
 
   captions = [written(first, marks[mark]), written(second, marks[mark])]
-  expect scores(written(heard, marks[mark]), [captions[0], captions[1]]) == best
+  expect scores(written(typed, marks[mark]), [captions[0], captions[1]]) == best
 }
 
 test "any spelling of a caption's words without their marks scores 100" (spoken: Phrase) {
@@ -128,5 +128,16 @@ test "typing a mark anywhere inside a word never lowers a score" (mark: Mark) {
   for (at, _) in unicode.char_indices(decomposed) {
     marked = "{decomposed[..at]}{marks[mark]}{decomposed[at..]}"
     for i, score in scores(marked, captions) { expect score >= plain[i] }
+  }
+}
+
+test "the shortcut for a word with no mark does just what the long way does" (
+  typed: Phrase,
+  spoken: List<Piece>,
+) {
+  var short = Scanner(letters.words(written(typed, "-"))), long = copy short
+  for piece in spoken {
+    expect short.read_key(piece.name) == long.read_pieces([piece.name])
+    expect short.carried == long.carried
   }
 }
