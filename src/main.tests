@@ -5,6 +5,7 @@ import server/scenarios {
   checkpoint, close, move_clock, power_loss, send_sigterm, set_disk_fault, start, wait, write_bytes,
   write_bytes_until,
 }
+import ./samples { choral_ode, omen }
 
 with scenarios
 
@@ -18,10 +19,15 @@ fn with_server(scenario: fn()) {
   })
 }
 
-// Sends a line on the named connection, which stays open. Returns the reply, which is empty if
-// there wasn't one.
-fn send(connection: Str, line: Str) -> Text {
-  write_bytes(connection, "{line}\n", 10s).bytes().utf8_lossy().trim_end()
+// Sends bytes on the named connection, which stays open. Returns just what has come back within the
+// timeout, which may be nothing.
+fn exchange(connection: Str, bytes: [u8], timeout: Duration) -> Text {
+  write_bytes(connection, bytes, timeout).bytes().utf8_lossy()
+}
+
+// The same for a line, and without the reply's last line ending.
+fn send(connection: Str, line: Str, timeout: Duration = 10s) -> Text {
+  exchange(connection, "{line}\n", timeout).trim_end()
 }
 
 fn log_in(connection: Str) { expect send(connection, "LOGIN {token}") == "OK" }
@@ -46,7 +52,7 @@ test "the operator stays connected through slips and a long interval" {
   with_server(() => {
     expect refusal_of("NXET") == "unknown"
     expect refusal_of("ADD α | a\rOK") == "text"
-    expect write_bytes("desk", [0xff, '\n'], 1s).bytes().starts_with("ERR text")
+    expect exchange("desk", [0xff, '\n'], 1s).starts_with("ERR text")
     expect refusal_of("ADD α | {"a ".repeat(33_000)}") == "long"
     expect send("desk", " ") == ""
     wait(2h)
@@ -56,7 +62,8 @@ test "the operator stays connected through slips and a long interval" {
 
 test "a line may have 64 KiB, and no part of a longer one is carried out" {
   with_server(() => {
-    for line in ["ADD one | one", "ADD two | two", "START"] { _ = send("desk", line) }
+    add_speeches(["one | one", "two | two"])
+    _ = send("desk", "START")
     expect first_line(send("desk", "NEXT{" ".repeat(65_532)}")) == "SHOW 1.1 one"
 
     spaces = " ".repeat(65_536)
@@ -76,9 +83,7 @@ test "a speech is divided at its pauses, and survives a power failure" {
       OK speech 1
       """
 
-    power_loss()
-    start([])
-    log_in("later")
+    restart_after_power_loss()
     expect send("later", "add α | a") == "CAPTION 2.1 α | a\nOK speech 2"
   })
 }
@@ -89,6 +94,17 @@ test "speeches that are added at once get different numbers" {
     replies = simulate(only: [], () => tasks.map_index(3, i => send("desk-{i}", "ADD α | a")))
     expect replies.sorted() == [1, 2, 3].map(n => "CAPTION {n}.1 α | a\nOK speech {n}")
   })
+}
+
+fn add_speeches(speeches: [Str]) {
+  for speech in speeches { expect send("desk", "ADD {speech}").contains("OK speech") }
+}
+
+// The operator is then logged in on the connection "later".
+fn restart_after_power_loss() {
+  power_loss()
+  start([])
+  log_in("later")
 }
 
 // Starts a performance of three captions, 1.1 to 1.3.
@@ -122,13 +138,18 @@ test "a performance can't start just as its only speech is removed" {
   })
 }
 
+// `screen` is the line that it has to be sent first.
+fn connect_projector(screen: Str = "BLANK") {
+  log_in("projector")
+  expect send("projector", "WATCH") == screen
+}
+
 // Returns what the projector has been sent since it was last asked.
-fn projected() -> Text { write_bytes("projector", "", 1s).bytes().utf8_lossy() }
+fn projected() -> Text { exchange("projector", "", 1s) }
 
 test "a projector is told of each change to the screen, and of nothing else" {
   with_server(() => {
-    log_in("projector")
-    expect send("projector", "WATCH") == "BLANK"
+    connect_projector()
     start_performance()
     wait(1h)
     for line in ["NEXT", "GO 1.1", "GO 9", "BLANK", "BLANK", "GO 1.3"] { _ = send("desk", line) }
@@ -146,8 +167,7 @@ test "a projector is told of each change to the screen, and of nothing else" {
 test "a projector goes on after it has sent more than a line can hold" {
   with_server(() => {
     start_performance()
-    log_in("projector")
-    expect send("projector", "WATCH") == "BLANK"
+    connect_projector()
     _ = send("projector", "x".repeat(70_000))
     _ = send("desk", "NEXT")
     expect projected() == "SHOW 1.1 a\n"
@@ -160,12 +180,11 @@ type Noises = List<Noise> where it.size <= 3
 test "whatever a projector sends, it's told of each cue and of nothing else" (noises: Noises) {
   with_server(() => {
     start_performance()
-    log_in("projector")
-    expect send("projector", "WATCH") == "BLANK"
+    connect_projector()
     for noise in noises {
       padding = "x".repeat(if noise.fills_a_line { 64 << 10 } else { 0 })
       sent = concat([noise.bytes, padding, if noise.ends_line { "\n" } else { "" }])
-      expect write_bytes("projector", sent, 1s).bytes() == ""
+      expect exchange("projector", sent, 1s) == ""
 
       screen = first_line(send("desk", "NEXT"))
       expect projected() == "{screen}\n"
@@ -173,61 +192,28 @@ test "whatever a projector sends, it's told of each cue and of nothing else" (no
   })
 }
 
-test "searching never changes what the audience sees, even while another desk cues" {
+test "a search changes neither the screen nor the record, even while another desk cues" {
+  (verb, chorus, cry) = each(("FIND", "αιλινον ειπε", "οιμοι"), ("HEAR", "elinon ipe", "imi"))
   with_server(() => {
-    start_performance()
-    for connection in ["projector", "prompter"] { log_in(connection) }
-    before = send("desk", "NEXT")
-    expect send("projector", "WATCH") == "SHOW 1.1 a"
+    add_speeches(choral_ode)
+    _ = send("desk", "START")
+    status = send("desk", "GO 1.1")
+    report = send("desk", "REPORT")
+    connect_projector("SHOW 1.1 Sing sorrow, sorrow,")
+    log_in("prompter")
 
-    for words in ["γ", "α", "", "NEXT", "γ\rNEXT"] { _ = send("desk", "FIND {words}") }
-    expect send("desk", "STATUS") == before
-    expect projected() == ""
-
-    (found, _) = simulate(
-      only: [],
-      () => tasks.all(() => send("prompter", "FIND γ"), () => send("desk", "NEXT")),
-    )
-    expect found == "MATCH 1.3 100 ahead γ | c\nOK matches 1"
-    expect projected() == "SHOW 1.2 b\n"
-  })
-}
-
-// Enters a play whose first and third speeches are the same.
-fn add_choral_ode() {
-  chorus =
-    "αἴλινον αἴλινον εἰπέ, // τὸ δ᾽ εὖ νικάτω. | Sing sorrow, sorrow, // but let the good prevail."
-  for speech in [
-    chorus,
-    "τῶι πάθει μάθος | We learn by suffering.",
-    chorus,
-    "οἴμοι. | Alas!",
-    "εὐαγγέλου φανέντος | when the good news shines out",
-  ] {
-    expect send("desk", "ADD {speech}").contains("OK speech")
-  }
-}
-
-test "HEAR changes neither the screen nor the record, even while another desk cues" {
-  with_server(() => {
-    add_choral_ode()
-    for line in ["START", "GO 1.1"] { _ = send("desk", line) }
-    for connection in ["projector", "prompter"] { log_in(connection) }
-    expect send("projector", "WATCH") == "SHOW 1.1 Sing sorrow, sorrow,"
-    (status, report) = (send("desk", "STATUS"), send("desk", "REPORT"))
-
-    expect send("desk", "HEAR elinon ipe") == """
+    expect send("desk", "{verb} {chorus}") == """
       MATCH 3.1 100 ahead αἴλινον αἴλινον εἰπέ, | Sing sorrow, sorrow, //
       MATCH 1.1 100 here αἴλινον αἴλινον εἰπέ, | Sing sorrow, sorrow, //
       OK matches 2
       """
-    for words in ["", "NEXT", "imi\rNEXT"] { _ = send("desk", "HEAR {words}") }
+    for words in [cry, "", "NEXT", "{cry}\rNEXT"] { _ = send("desk", "{verb} {words}") }
     expect send("desk", "STATUS") == status and send("desk", "REPORT") == report
     expect projected() == ""
 
     (found, _) = simulate(
       only: [],
-      () => tasks.all(() => send("prompter", "HEAR imi"), () => send("desk", "NEXT")),
+      () => tasks.all(() => send("prompter", "{verb} {cry}"), () => send("desk", "NEXT")),
     )
     expect found == "MATCH 4.1 100 ahead οἴμοι. | Alas!\nOK matches 1"
     expect projected() == "SHOW 1.2 but let the good prevail.\n"
@@ -236,15 +222,13 @@ test "HEAR changes neither the screen nor the record, even while another desk cu
 
 test "HEAR searches the edited play, before and after a restart" {
   with_server(() => {
-    add_choral_ode()
+    add_speeches(choral_ode)
     expect send("desk", "REMOVE 2") == "OK"
     found = "MATCH 3.1 100 ahead οἴμοι. | Alas!\nOK matches 1"
     expect send("desk", "HEAR imi") == found
     expect send("desk", "HEAR pathi mathos") == "OK matches 0"
 
-    power_loss()
-    start([])
-    log_in("later")
+    restart_after_power_loss()
     expect send("later", "HEAR imi") == found
     expect send("later", "HEAR pathi mathos") == "OK matches 0"
   })
@@ -252,7 +236,7 @@ test "HEAR searches the edited play, before and after a restart" {
 
 test "HEAR sees the play before an edit or after it, and never halfway" {
   with_server(() => {
-    add_choral_ode()
+    add_speeches(choral_ode)
     log_in("prompter")
     (found, _) = simulate(
       only: [],
@@ -269,9 +253,8 @@ test "a search doesn't wait for a slow save" {
     log_in("prompter")
 
     set_disk_fault(:slow(3s))
-    expect write_bytes("desk", "NEXT\n", 1s).bytes() == ""
-    expect write_bytes("prompter", "{search}\n", 1s).bytes()
-      == "MATCH 1.3 100 ahead γ | c\nOK matches 1\n"
+    expect exchange("desk", "NEXT\n", 1s) == ""
+    expect exchange("prompter", "{search}\n", 1s) == "MATCH 1.3 100 ahead γ | c\nOK matches 1\n"
   })
 }
 
@@ -289,9 +272,7 @@ test "after a power failure, the performance goes on from the same caption, and 
     before = send("desk", "GO 1.3")
     wait(5s)
 
-    power_loss()
-    start([])
-    log_in("later")
+    restart_after_power_loss()
     expect send("later", "STATUS") == before
     _ = send("later", "END")
 
@@ -396,8 +377,7 @@ test "a cue that waits for a slow save doesn't cut short the caption before it" 
   sim.set_max_delay(0ms)
   with_server(() => {
     start_performance()
-    log_in("projector")
-    expect send("projector", "WATCH") == "BLANK"
+    connect_projector()
 
     set_disk_fault(:slow(3s))
     _ = tasks.all(
@@ -442,42 +422,39 @@ test "whatever fails, a cue is shown and recorded or neither, and a confirmed on
   })
 }
 
+// Sends an edit while anything may fail. `list` then has to get one of the two replies, and the one
+// that the edit's own reply promised, if it promised either.
+fn expect_whole_edit_or_none(edit_line: Str, list: Str, unedited: Str, edited: Str) {
+  reply = simulate(() => send("desk", edit_line))
+
+  log_in("later")
+  listed = send("later", list)
+  expect listed == edited or listed == unedited
+  if reply.contains("OK") { expect listed == edited }
+  if reply.starts_with("ERR unsaved") { expect listed == unedited }
+}
+
 test "whatever fails, an edit renumbers every speech or none, and a confirmed one is kept" {
   (edit_line, edited) = each(
     ("INSERT 1 ω | z", "CAPTION 1.1 ω | z\nCAPTION 2.1 α | a\nCAPTION 3.1 β | b\nOK speeches 3"),
     ("REMOVE 1", "CAPTION 1.1 β | b\nOK speeches 1"),
   )
   with_server(() => {
-    for speech in ["α | a", "β | b"] { _ = send("desk", "ADD {speech}") }
+    add_speeches(["α | a", "β | b"])
     unedited = send("desk", "LIST")
-    reply = simulate(() => send("desk", edit_line))
-
-    log_in("later")
-    listed = send("later", "LIST")
-    expect listed == edited or listed == unedited
-    if reply.contains("OK") { expect listed == edited }
-    if reply.starts_with("ERR unsaved") { expect listed == unedited }
+    expect_whole_edit_or_none(edit_line, "LIST", unedited, edited)
   })
-}
-
-// Enters a speech whose first caption has nine words, and ends with "happy".
-fn add_omen() {
-  original = "κύριός εἰμι θροεῖν ὅδιον κράτος αἴσιον ἀνδρῶν ἐκτελέων"
-  translation = "I have the power to tell of the happy omen that sent strong men on their road."
-  expect send("desk", "ADD {original} | {translation}").contains("OK speech")
 }
 
 test "a moved break survives a power failure, and is what the audience sees" {
   with_server(() => {
-    add_omen()
+    add_speeches([omen])
     moved = send("desk", "BREAK 1.1 10")
 
-    power_loss()
-    start([])
-    for connection in ["later", "projector"] { log_in(connection) }
+    restart_after_power_loss()
     expect send("later", "LIST 1") == moved
 
-    expect send("projector", "WATCH") == "BLANK"
+    connect_projector()
     _ = send("later", "START")
     screen = "SHOW 1.1 I have the power to tell of the happy omen"
     expect first_line(send("later", "NEXT")) == screen
@@ -491,7 +468,7 @@ test "a moved break survives a power failure, and is what the audience sees" {
 
 test "a break that can't be moved is refused with the reason" {
   with_server(() => {
-    add_omen()
+    add_speeches([omen])
     _ = send("desk", "ADD α // β | a b // c")
     for (line, reason) in [
       ("BREAK 1.2 1", "that caption is its speech's last, so no break follows it"),
@@ -528,22 +505,16 @@ test "two operators who move a caption's two ends at once can't leave it too wid
 
 test "whatever fails, BREAK changes both captions or neither, and a confirmed one is kept" {
   with_server(() => {
-    add_omen()
+    add_speeches([omen])
     moved = send("desk", "BREAK 1.1 10")
     unmoved = send("desk", "BREAK 1.1 5")
-    reply = simulate(() => send("desk", "BREAK 1.1 10"))
-
-    log_in("later")
-    listed = send("later", "LIST 1")
-    expect listed == moved or listed == unmoved
-    if reply.contains("OK") { expect listed == moved }
-    if reply.starts_with("ERR unsaved") { expect listed == unmoved }
+    expect_whole_edit_or_none("BREAK 1.1 10", "LIST 1", unmoved, moved)
   })
 }
 
 test "naming the break that's already there needs no room on the disk" {
   with_server(() => {
-    add_omen()
+    add_speeches([omen])
     entered = send("desk", "LIST 1")
     set_disk_fault(:full)
     expect send("desk", "BREAK 1.1 9") == entered
@@ -555,7 +526,7 @@ test "an operator who gives up on a slow cue and reconnects is told that it was 
   with_server(() => {
     start_performance()
     set_disk_fault(:slow(3s))
-    expect write_bytes("desk", "NEXT\n", 1s).bytes() == ""
+    expect exchange("desk", "NEXT\n", 1s) == ""
     close("desk")
 
     log_in("later")
@@ -579,11 +550,11 @@ test "whichever command had no reply, what a check then says is final" {
   with_server(() => {
     start_performance()
     _ = send("desk", if is_performing { "NEXT" } else { "END" })
-    if command.starts_with("BREAK") { add_omen() }
+    if command.starts_with("BREAK") { add_speeches([omen]) }
     log_in("other")
 
     set_disk_fault(:slow(3s))
-    expect write_bytes("desk", "{command}\n", 1s).bytes() == ""
+    expect exchange("desk", "{command}\n", 1s) == ""
     at_once = send("other", check)
     wait(1m)
     expect at_once != "" and at_once == send("other", check)
@@ -593,8 +564,7 @@ test "whichever command had no reply, what a check then says is final" {
 test "a projector doesn't show a cue that's still on its way to the disk" {
   with_server(() => {
     start_performance()
-    log_in("projector")
-    expect send("projector", "WATCH") == "BLANK"
+    connect_projector()
 
     set_disk_fault(:slow(3s))
     (reply, meanwhile) = tasks.all(() => send("desk", "NEXT"), projected)
@@ -607,8 +577,7 @@ test "a projector doesn't show a cue that's still on its way to the disk" {
 test "whatever fails, a caption that reached the projector is in the report" {
   with_server(() => {
     start_performance()
-    log_in("projector")
-    expect send("projector", "WATCH") == "BLANK"
+    connect_projector()
     (_, seen) = simulate(() => tasks.all(() => send("desk", "NEXT"), projected))
 
     log_in("later")
@@ -619,8 +588,7 @@ test "whatever fails, a caption that reached the projector is in the report" {
 test "a cue that can't be saved isn't shown, and can be sent again" {
   with_server(() => {
     start_performance()
-    log_in("projector")
-    expect send("projector", "WATCH") == "BLANK"
+    connect_projector()
 
     set_disk_fault(:full)
     expect refusal_of("NEXT") == "unsaved"
@@ -636,8 +604,7 @@ test "a cue that can't be saved isn't shown, and can be sent again" {
 
 test "a shutdown doesn't wait for an idle client" {
   with_server(() => {
-    log_in("projector")
-    expect send("projector", "WATCH") == "BLANK"
+    connect_projector()
     expect send("desk", "DANCE") == "ERR unknown there's no such command"
     since = checkpoint()
     send_sigterm()
@@ -650,11 +617,11 @@ test "a shutdown doesn't wait for an idle client" {
 // ## A check while another connection has several commands to go
 
 fn add_four() {
-  for word in ["one", "two", "three", "four"] { _ = send("desk", "ADD {word} | {word}") }
+  add_speeches(["one | one", "two | two", "three | three", "four | four"])
 }
 
 // Sends lines without waiting for their replies.
-fn send_ahead(connection: Str, lines: Str) { _ = write_bytes(connection, "{lines}\n", 1ms) }
+fn send_ahead(connection: Str, lines: Str) { _ = exchange(connection, "{lines}\n", 1ms) }
 
 test "LIST is final for a second REMOVE that a closed connection left behind" {
   writes = each(["REMOVE 4", "REMOVE 1"][..], ["REMOVE 4\nREMOVE 1"][..])
@@ -682,8 +649,8 @@ test "no old NEXT replaces the caption that an operator chose after STATUS" {
   with_server(() => {
     add_four()
     _ = send("desk", "START")
-    for connection in ["projector", "other"] { log_in(connection) }
-    expect send("projector", "WATCH") == "BLANK"
+    connect_projector()
+    log_in("other")
 
     set_disk_fault(:slow(2s))
     send_ahead("desk", "NEXT\nNEXT\nNEXT")
@@ -706,7 +673,7 @@ test "each kind of check waits for all the commands that were sent, on a very sl
     send_ahead("desk", "ADD α | a")
     send_ahead("desk", "FIND a\nADD β | b\nSTART\nGO 5\nNEXT")
 
-    at_once = write_bytes("other", "{check}\n", 1m).bytes().utf8_lossy().trim_end()
+    at_once = send("other", check, 1m)
     wait(1m)
     expect at_once.contains("OK") and at_once == send("other", check)
   })
@@ -720,8 +687,8 @@ test "a cue and a search don't wait for a check that's waiting" {
     send_ahead("desk", "GO 1.1\nGO 1.2\n".repeat(10))
     send_ahead("checker", "STATUS")
 
-    expect write_bytes("prompter", "FIND γ\n", 100ms).bytes().ends_with("OK matches 1\n")
-    expect write_bytes("prompter", "GO 1.3\nSTATUS\n", 4s).bytes().starts_with("SHOW 1.3 c\n")
+    expect exchange("prompter", "FIND γ\n", 100ms).ends_with("OK matches 1\n")
+    expect exchange("prompter", "GO 1.3\nSTATUS\n", 4s).starts_with("SHOW 1.3 c\n")
   })
 }
 
@@ -753,7 +720,7 @@ test "a check gives up on over a minute of commands, but not on one long save" {
     log_in("other")
     set_disk_fault(:slow(save))
     send_ahead("desk", List.filled_by(commands, i => "GO 1.{i % 2 + 1}").join("\n"))
-    expect first_line(write_bytes("other", "STATUS\n", 10m).bytes().utf8_lossy()) == expected
+    expect first_line(send("other", "STATUS", 10m)) == expected
   })
 }
 
@@ -764,7 +731,7 @@ test "a check gives up on a connection that leaves its replies unread, whose com
     set_disk_fault(:slow(1s))
     send_ahead("desk", "ADD β | b\n{"LIST\n".repeat(5)}ADD γ | c")
     expect send("other", "LIST 3") == busy
-    expect write_bytes("other", "FIND b\n", 100ms).bytes().ends_with("OK matches 1\n")
+    expect exchange("other", "FIND b\n", 100ms).ends_with("OK matches 1\n")
 
     _ = write_bytes_until("desk", "", 10s, reply => reply.bytes().ends_with("OK speech 3\n"))
     expect send("other", "LIST 3") == "CAPTION 3.1 γ | c\nOK speech 3"
@@ -777,10 +744,10 @@ test "a check doesn't wait for half a line, a projector or a stranger" {
     for connection in ["other", "projector"] { log_in(connection) }
     expect send("projector", "WATCH\nNEXT") == "BLANK"
     for connection in ["other", "stranger"] {
-      _ = write_bytes(connection, if connection == "other" { unfinished } else { "LOG" }, 1s)
+      _ = exchange(connection, if connection == "other" { unfinished } else { "LOG" }, 1s)
     }
 
-    expect write_bytes("desk", "STATUS\n", 100ms).bytes() == "BLANK\nOK preparing\n"
+    expect exchange("desk", "STATUS\n", 100ms) == "BLANK\nOK preparing\n"
     word = if unfinished == "NEX" { "preparing" } else { "long" }
     expect send("other", "T").lines() is [reply] and reply.starts_with("ERR {word} ")
   })
@@ -792,7 +759,7 @@ fn send_from_two_desks(lines: Str) -> List<Text> {
   set_disk_fault(:slow(500ms))
   for i in 0..2 { send_ahead("desk-{i}", lines) }
   wait(2.2s)
-  List.filled_by(2, i => write_bytes("desk-{i}", "", 1ms).bytes().utf8_lossy())
+  List.filled_by(2, i => exchange("desk-{i}", "", 1ms))
 }
 
 test "two desks' checks don't wait for each other" {
@@ -810,14 +777,14 @@ test "if each of two checks has a command behind it, one is refused at once, and
   })
 }
 
-type Desk = Int where 0 <= it <= 2
+type DeskNumber = Int where 0 <= it <= 2
 type Request = add | list | find | slip | nothing
 type Requests = List<Request> where 1 <= it.size <= 4
-data Burst { desk: Desk, requests: Requests, then_closes: Bool, then_pauses: Bool }
+data Burst { desk: DeskNumber, requests: Requests, then_closes: Bool, then_pauses: Bool }
 type Bursts = List<Burst> where it.size <= 5
 
 // What was sent on one connection, and what has come back.
-data Exchange { added_before_lists: List<Int> = [], replies: Text = "" }
+data Dialogue { added_before_lists: List<Int> = [], replies: Text = "" }
 
 // The numbers that the listed speeches were given as their text, for each reply to a LIST.
 fn listings(replies: Str) -> List<List<Int>?> {
@@ -839,11 +806,11 @@ test "whatever several desks send ahead, a LIST shows every earlier ADD that's e
     for desk in 0..3 { log_in("desk-{desk}") }
     set_disk_fault(:slow(2s), optional: true)
 
-    var exchanges = List.filled(3, Exchange {}), added = 0
+    var dialogues = List.filled(3, Dialogue {}), added = 0
     for Burst { desk, requests, then_closes, then_pauses } in bursts {
       var lines = ""
       for request in requests {
-        if request is :list { exchanges[desk].added_before_lists.push(added) }
+        if request is :list { dialogues[desk].added_before_lists.push(added) }
         if request is :add { added += 1 }
         lines.add(match request {
           :add => "ADD α | {added}\n"
@@ -854,28 +821,28 @@ test "whatever several desks send ahead, a LIST shows every earlier ADD that's e
         })
       }
 
-      exchanges[desk].replies.add(write_bytes("desk-{desk}", lines, 1ms).bytes().utf8_lossy())
+      dialogues[desk].replies.add(exchange("desk-{desk}", lines, 1ms))
       if then_closes {
         close("desk-{desk}")
         log_in("desk-{desk}")
-        exchanges[desk] = Exchange {}
+        dialogues[desk] = Dialogue {}
       }
 
       if then_pauses { wait(1.5s) }
     }
 
     // Nobody sends anything after this check, so it mustn't be refused.
-    checked = write_bytes("desk", "LIST\n", 1m).bytes().utf8_lossy()
+    checked = send("desk", "LIST", 1m)
     wait(1m)
     [some(play)] = listings(send("desk", "LIST")) else panic("the play wasn't listed")
     expect listings(checked) == [play]
 
-    for desk, exchange in exchanges {
-      rest = write_bytes("desk-{desk}", "", 1s).bytes().utf8_lossy()
-      answers = listings(exchange.replies + rest)
-      expect answers.size == exchange.added_before_lists.size
+    for desk, dialogue in dialogues {
+      rest = exchange("desk-{desk}", "", 1s)
+      answers = listings(dialogue.replies + rest)
+      expect answers.size == dialogue.added_before_lists.size
       for i, answer in answers {
-        earlier = play.filter(number => number <= exchange.added_before_lists[i])
+        earlier = play.filter(number => number <= dialogue.added_before_lists[i])
         if answer is some(listed) { expect earlier.all(number => listed.has(number)) }
       }
     }

@@ -1,4 +1,5 @@
 import ./desk { Desk }
+import ./samples { omen }
 
 test "the play is listed whole, or a speech at a time" {
   var desk = Desk(["α // β | a // b", "γ | c"])
@@ -114,8 +115,6 @@ test "a play holds 5,000 speeches" {
 }
 
 // ## Moving a break
-
-const omen = "κύριός εἰμι θροεῖν ὅδιον κράτος αἴσιον ἀνδρῶν ἐκτελέων | I have the power to tell of the happy omen that sent strong men on their road."
 
 fn rehearsal() -> Desk {
   Desk([

@@ -1,4 +1,5 @@
 import ./desk { Desk }
+import ./samples { choral_ode }
 
 const refrain =
   "αἴλινον αἴλινον εἰπέ, τὸ δ᾽ εὖ νικάτω. | Sing sorrow, sorrow, but let the good prevail."
@@ -210,18 +211,6 @@ test "from every place, a word's repeats are offered as in a plain list, however
 
 // ## By sound
 
-fn choral_ode() -> Desk {
-  chorus =
-    "αἴλινον αἴλινον εἰπέ, // τὸ δ᾽ εὖ νικάτω. | Sing sorrow, sorrow, // but let the good prevail."
-  Desk([
-    chorus,
-    "τῶι πάθει μάθος | We learn by suffering.",
-    chorus,
-    "οἴμοι. | Alas!",
-    "εὐαγγέλου φανέντος | when the good news shines out",
-  ])
-}
-
 // Returns the position, the score and the side of each match.
 fn hear(edit desk: Desk, words: Str) -> Text {
   reply = desk.send("HEAR {words}")
@@ -235,7 +224,7 @@ fn hear(edit desk: Desk, words: Str) -> Text {
 }
 
 test "HEAR replies as FIND does, in either alphabet and however the words are divided" {
-  var desk = choral_ode()
+  var desk = Desk(choral_ode)
   expect desk.send(each("HEAR elinon ipe", "HEAR ΕΛΙΝΟΝ ΙΠΕ", "hear elinonipe")) == """
     MATCH 1.1 100 ahead αἴλινον αἴλινον εἰπέ, | Sing sorrow, sorrow, //
     MATCH 3.1 100 ahead αἴλινον αἴλινον εἰπέ, | Sing sorrow, sorrow, //
@@ -253,7 +242,7 @@ test "HEAR finds the original by its modern sounds, and doesn't search the trans
     ("to def nikato", "1.2 100 ahead, 3.2 100 ahead, 2.1 81 ahead"),
     ("το δε ευ νικάτω", "1.2 100 ahead, 3.2 100 ahead, 2.1 81 ahead"),
   )
-  var desk = choral_ode()
+  var desk = Desk(choral_ode)
   expect hear(edit desk, words) == found
 }
 
@@ -271,19 +260,19 @@ test "HEAR allows for slips, down to a score of 70" {
     ("fanendo aram", ""),
     ("mathosa", "2.1 83 ahead"),
   )
-  var desk = choral_ode()
+  var desk = Desk(choral_ode)
   expect hear(edit desk, words) == found
 }
 
 test "sounds run on across a pause or a speech's end" {
-  var desk = choral_ode()
+  var desk = Desk(choral_ode)
   for line in ["START", "GO 5"] { _ = desk.send(line) }
   expect hear(edit desk, "ipe to def") == "3.2 100 behind, 1.2 100 behind"
   expect hear(edit desk, "nikato imi") == "4.1 100 behind"
 }
 
 test "HEAR searches the play as it now stands" {
-  var desk = choral_ode()
+  var desk = Desk(choral_ode)
   expect hear(edit desk, "imi") == "4.1 100 ahead"
 
   _ = desk.send("REMOVE 2")
@@ -295,7 +284,7 @@ test "HEAR searches the play as it now stands" {
 }
 
 test "HEAR takes 1 to 100 sounds, in any number of words" {
-  var desk = choral_ode()
+  var desk = Desk(choral_ode)
   expect desk.send("HEAR{each("", " ...", " {"la ".repeat(50)}l", " {"ξ".repeat(51)}")}")
     == "ERR words"
   expect desk.send("HEAR {each("la ".repeat(50), "ll aa ".repeat(50), "ξ".repeat(50), "ψ")}")
