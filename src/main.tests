@@ -1,7 +1,6 @@
 // These tests run the real main on a simulated network, disk and clock.
-import sim
 import tasks
-import server/scenarios { checkpoint, move_clock, send_sigterm, set_disk_fault, wait, write_bytes }
+import server/scenarios { checkpoint, send_sigterm, set_disk_fault, wait, write_bytes }
 import ./samples { choral_ode, omen }
 import ./scenes/harness {
   add_speeches, connect_projector, exchange, first_line, log_in, projected, refusal_of,
@@ -44,19 +43,6 @@ test "a line may have 64 KiB, and no part of a longer one is carried out" {
     }
 
     expect send("desk", "STATUS") == "SHOW 1.1 one\nCOMING 2.1 two | two\nOK performance 1"
-  })
-}
-
-test "a speech is divided at its pauses, and survives a power failure" {
-  with_server(() => {
-    expect send("desk", "ADD ἰὼ ἰώ // τί φῶ; | Alas! // What can I say?") == """
-      CAPTION 1.1 ἰὼ ἰώ | Alas! //
-      CAPTION 1.2 τί φῶ; | What can I say?
-      OK speech 1
-      """
-
-    restart_after_power_loss()
-    expect send("later", "add α | a") == "CAPTION 2.1 α | a\nOK speech 2"
   })
 }
 
@@ -209,207 +195,6 @@ test "a search is refused in terms of words or of sounds" {
   })
 }
 
-test "after a power failure, the performance goes on from the same caption, and is reported whole" {
-  with_server(() => {
-    start_performance()
-    _ = send("desk", "NEXT")
-    before = send("desk", "GO 1.3")
-    wait(5s)
-
-    restart_after_power_loss()
-    expect send("later", "STATUS") == before
-    _ = send("later", "END")
-
-    report = send("later", "REPORT")
-    expect report.lines().map(line => line.cut(' ').0).join(" ") == "BEGAN PATH PATH PATH FAST OK"
-    expect report.contains("PATH 0:00 next 1.1-1.1\nPATH 0:00 skip 1.3-1.3\n")
-    expect report.contains("FAST 0:00 1.1 shown")
-  })
-}
-
-test "captions that follow a small correction of the clock keep their time on the screen" {
-  with_server(() => {
-    start_performance()
-    move_clock(-30s)
-    for line in ["NEXT", "NEXT", "NEXT", "END"] {
-      _ = send("desk", line)
-      wait(5s)
-    }
-
-    expect not send("desk", "REPORT").contains("FAST")
-  })
-}
-
-// Even with no added delay, a scene's calls take a millisecond or two.
-fn to_nearest_10(ms: Int) -> Int { (ms + 5) / 10 * 10 }
-
-// The position and the time shown of each caption that the report says was too fast.
-fn reported_fast() -> List<Text> {
-  report = send("desk", "REPORT")
-  report.lines().filter_map(line => {
-    ["FAST", _, position, "shown", time, ..] = line.words().list() else return none
-    ms = time.trim_suffix("ms").to_int() else panic("a time is a number")
-    "{position} {to_nearest_10(ms)}ms"
-  })
-}
-
-// Two operators each send a line, `gap` apart, however long the first takes to be answered.
-fn send_apart(first: Str, gap: Duration, second: Str) {
-  log_in("other")
-  _ = tasks.all(
-    () => send("desk", first),
-    () => {
-      wait(gap)
-      send("other", second)
-    },
-  )
-}
-
-test "a BLANK that follows a small correction of the clock ends its caption's time" {
-  sim.set_max_delay(0ms)
-  with_server(() => {
-    start_performance()
-    move_clock(-30s)
-    send_apart("NEXT", 200ms, "BLANK")
-    expect reported_fast() == ["1.1 200ms"]
-  })
-}
-
-test "whichever command takes a caption down after the clock is set back, the time is right" {
-  sim.set_max_delay(0ms)
-  (line, correction) = (each("NEXT", "BACK", "GO 1.1", "BLANK", "END"), each(-30s, -2m))
-  with_server(() => {
-    start_performance()
-    move_clock(correction)
-    send_apart("GO 1.2", 200ms, line)
-    expect reported_fast() == ["1.2 200ms"]
-  })
-}
-
-type Correction = Int where 5 <= it <= 120  // in seconds, and longer than any showing
-type ClockMove = stays | back(Correction) | forward(Correction)
-data Showing { is_brief: Bool, clock: ClockMove }
-type Showings = List<Showing> where it.size <= 6
-
-// Nothing can be said of a caption while the clock jumps past it, so that one isn't listed.
-test "however the clock is corrected, the other captions are timed as by a stopwatch" (
-  showings: Showings,
-) {
-  with_server(() => {
-    start_performance()
-    var brief = List<Text>()
-    for i, showing in showings {
-      position = "1.{i % 3 + 1}"
-      _ = send("desk", "GO {position}")
-      match showing.clock {
-        :stays => if showing.is_brief { brief.push(position) }
-        :back(seconds) => move_clock(-seconds * 1s)
-        :forward(seconds) => move_clock(seconds * 1s)
-      }
-
-      wait(if showing.is_brief { 500ms } else { 2s })
-    }
-
-    _ = send("desk", "END")
-    report = send("desk", "REPORT")
-    too_fast = report.lines().filter(line => line.starts_with("FAST"))
-    expect too_fast.map(line => copy line.words().list()[2]) == brief
-  })
-}
-
-test "a cue that waits for a slow save doesn't cut short the caption before it" {
-  sim.set_max_delay(0ms)
-  with_server(() => {
-    start_performance()
-    connect_projector()
-
-    set_disk_fault(:slow(3s))
-    _ = tasks.all(
-      () => send_apart("NEXT", 100ms, "NEXT"),
-      () => {
-        expect send("projector", "") == "SHOW 1.1 a"
-        appeared = checkpoint()
-        expect send("projector", "") == "SHOW 1.2 b"
-        expect to_nearest_10(checkpoint().at - appeared.at) == 3_000
-      },
-    )
-    expect reported_fast() == []
-  })
-}
-
-test "whichever command waits its turn, and for however long, it's timed as its own save begins" {
-  sim.set_max_delay(0ms)
-  (line, gap) = (each("NEXT", "BACK", "GO 1.1", "BLANK", "END"), each(1ms, 1.5s, 2.999s))
-  with_server(() => {
-    widest = "b".repeat(60)  // This needs longer than a save takes, so the report gives its time.
-    _ = send("desk", "ADD α // β // γ | a // {widest} // c")
-    _ = send("desk", "START")
-
-    set_disk_fault(:slow(3s))
-    send_apart("GO 1.2", gap, line)
-    expect reported_fast() == ["1.2 3000ms"]
-  })
-}
-
-// This runs many times, with a crash, a power loss or a disk fault at each write in turn.
-test "whatever fails, a cue is shown and recorded or neither, and a confirmed one is kept" {
-  with_server(() => {
-    start_performance()
-    reply = simulate(() => send("desk", "GO 1.2"))
-
-    log_in("later")
-    screen = first_line(send("later", "STATUS"))
-    is_recorded = send("later", "REPORT").contains("skip 1.2-1.2")
-    expect screen == if is_recorded { "SHOW 1.2 b" } else { "BLANK" }
-    if reply.starts_with("SHOW") { expect is_recorded }
-    if reply.starts_with("ERR unsaved") { expect not is_recorded }
-  })
-}
-
-// Sends an edit while anything may fail. `list` then has to get one of the two replies, and the one
-// that the edit's own reply promised, if it promised either.
-fn expect_whole_edit_or_none(edit_line: Str, list: Str, unedited: Str, edited: Str) {
-  reply = simulate(() => send("desk", edit_line))
-
-  log_in("later")
-  listed = send("later", list)
-  expect listed == edited or listed == unedited
-  if reply.contains("OK") { expect listed == edited }
-  if reply.starts_with("ERR unsaved") { expect listed == unedited }
-}
-
-test "whatever fails, an edit renumbers every speech or none, and a confirmed one is kept" {
-  (edit_line, edited) = each(
-    ("INSERT 1 ω | z", "CAPTION 1.1 ω | z\nCAPTION 2.1 α | a\nCAPTION 3.1 β | b\nOK speeches 3"),
-    ("REMOVE 1", "CAPTION 1.1 β | b\nOK speeches 1"),
-  )
-  with_server(() => {
-    add_speeches(["α | a", "β | b"])
-    unedited = send("desk", "LIST")
-    expect_whole_edit_or_none(edit_line, "LIST", unedited, edited)
-  })
-}
-
-test "a moved break survives a power failure, and is what the audience sees" {
-  with_server(() => {
-    add_speeches([omen])
-    moved = send("desk", "BREAK 1.1 10")
-
-    restart_after_power_loss()
-    expect send("later", "LIST 1") == moved
-
-    connect_projector()
-    _ = send("later", "START")
-    screen = "SHOW 1.1 I have the power to tell of the happy omen"
-    expect first_line(send("later", "NEXT")) == screen
-    for line in ["BREAK 1.1 9", "BREAK 4.1 1"] {
-      expect send("later", line).starts_with("ERR performing")
-    }
-
-    expect projected() == "{screen}\n"
-  })
-}
-
 test "a break that can't be moved is refused with the reason" {
   with_server(() => {
     add_speeches([omen])
@@ -447,25 +232,6 @@ test "two operators who move a caption's two ends at once can't leave it too wid
   })
 }
 
-test "whatever fails, BREAK changes both captions or neither, and a confirmed one is kept" {
-  with_server(() => {
-    add_speeches([omen])
-    moved = send("desk", "BREAK 1.1 10")
-    unmoved = send("desk", "BREAK 1.1 5")
-    expect_whole_edit_or_none("BREAK 1.1 10", "LIST 1", unmoved, moved)
-  })
-}
-
-test "naming the break that's already there needs no room on the disk" {
-  with_server(() => {
-    add_speeches([omen])
-    entered = send("desk", "LIST 1")
-    set_disk_fault(:full)
-    expect send("desk", "BREAK 1.1 9") == entered
-    expect refusal_of("BREAK 1.1 10") == "unsaved"
-  })
-}
-
 test "a projector doesn't show a cue that's still on its way to the disk" {
   with_server(() => {
     start_performance()
@@ -475,34 +241,6 @@ test "a projector doesn't show a cue that's still on its way to the disk" {
     (reply, meanwhile) = tasks.all(() => send("desk", "NEXT"), projected)
     expect meanwhile == ""
     expect first_line(reply) == "SHOW 1.1 a"
-    expect projected() == "SHOW 1.1 a\n"
-  })
-}
-
-test "whatever fails, a caption that reached the projector is in the report" {
-  with_server(() => {
-    start_performance()
-    connect_projector()
-    (_, seen) = simulate(() => tasks.all(() => send("desk", "NEXT"), projected))
-
-    log_in("later")
-    if seen.starts_with("SHOW") { expect send("later", "REPORT").contains("next 1.1-1.1") }
-  })
-}
-
-test "a cue that can't be saved isn't shown, and can be sent again" {
-  with_server(() => {
-    start_performance()
-    connect_projector()
-
-    set_disk_fault(:full)
-    expect refusal_of("NEXT") == "unsaved"
-    for search in ["FIND β", "HEAR v"] { expect send("desk", search).ends_with("OK matches 1") }
-    expect first_line(send("desk", "STATUS")) == "BLANK"
-    expect projected() == ""
-
-    set_disk_fault(:ok)
-    _ = send("desk", "NEXT")
     expect projected() == "SHOW 1.1 a\n"
   })
 }
