@@ -1,5 +1,5 @@
 // Fills the built server's store in the middle of a performance, which has to go on. A simulated
-// server has no memory limit, so src/main.tests can't show this.
+// server has no memory limit, so no scene can show this.
 import tasks
 import server/listener
 import ./client { ask, send }
