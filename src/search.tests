@@ -1,6 +1,37 @@
 import ./desk { Desk }
 import ./samples { choral_ode }
 
+// The start of a MATCH line.
+data Offer { position: Text, score: Text, side: Text }
+
+// Sends a search, which mustn't be refused.
+fn offers(edit desk: Desk, search: Str) -> List<Offer> {
+  reply = desk.send(search)
+  found = reply.lines().filter_map(line => {
+    ["MATCH", position, score, side, ..] = line.words().list() else return none
+    Offer { position, score, side }
+  })
+
+  expect reply.ends_with("OK matches {found.size}")
+  found
+}
+
+fn found_positions(edit desk: Desk, words: Str) -> Text {
+  offers(edit desk, "FIND {words}").map(offer => offer.position).join(" ")
+}
+
+fn found_scores(edit desk: Desk, words: Str) -> Text {
+  offers(edit desk, "FIND {words}").map(offer => "{offer.position} {offer.score}").join(", ")
+}
+
+fn hear(edit desk: Desk, words: Str) -> Text {
+  offers(edit desk, "HEAR {words}")
+    .map(offer => "{offer.position} {offer.score} {offer.side}")
+    .join(", ")
+}
+
+// ## By words
+
 const refrain =
   "αἴλινον αἴλινον εἰπέ, τὸ δ᾽ εὖ νικάτω. | Sing sorrow, sorrow, but let the good prevail."
 
@@ -19,14 +50,6 @@ fn agamemnon() -> Desk {
   desk
 }
 
-fn offered(edit desk: Desk, words: Str) -> Text {
-  reply = desk.send("FIND {words}")
-  reply.lines()
-    .filter_map(line => line.strip_prefix("MATCH "))
-    .map(rest => rest.cut(' ').0)
-    .join(" ")
-}
-
 test "a search shows each match's score, its side of the place, and both languages" {
   var desk = agamemnon()
   _ = desk.send("GO 4")
@@ -41,7 +64,7 @@ test "a search shows each match's score, its side of the place, and both languag
 
 test "of a chorus's repeats, the nearest ahead wins, and then the nearest behind" {
   var desk = agamemnon()
-  expect offered(edit desk, "ευ νικατω") == "2.1 4.1 6.1"
+  expect found_positions(edit desk, "ευ νικατω") == "2.1 4.1 6.1"
   for (place, order) in [
     (1, "2.1 4.1 6.1"),
     (2, "4.1 6.1 2.1"),
@@ -50,19 +73,19 @@ test "of a chorus's repeats, the nearest ahead wins, and then the nearest behind
     (3, "4.1 6.1 2.1"),
   ] {
     _ = desk.send("GO {place}")
-    expect offered(edit desk, "ευ νικατω") == order
+    expect found_positions(edit desk, "ευ νικατω") == order
   }
 
   _ = desk.send("BLANK")
-  expect offered(edit desk, "ευ νικατω") == "4.1 6.1 2.1"
+  expect found_positions(edit desk, "ευ νικατω") == "4.1 6.1 2.1"
 }
 
 test "words are found across a pause or a speech's end, by their stem, or in translation" {
   var desk = agamemnon()
-  expect offered(edit desk, "θροειν οδιον") == "1.2 1.1"
-  expect offered(edit desk, "ιδων αιλινον").starts_with("4.1 ")
-  expect offered(edit desk, "στρατ") == "3.1"
-  expect offered(edit desk, "lovely GODDESS") == "5.1"
+  expect found_positions(edit desk, "θροειν οδιον") == "1.2 1.1"
+  expect found_positions(edit desk, "ιδων αιλινον").starts_with("4.1 ")
+  expect found_positions(edit desk, "στρατ") == "3.1"
+  expect found_positions(edit desk, "lovely GODDESS") == "5.1"
 }
 
 test "a word is found in capitals, or without a stroke or a breathing that's a character of its own" {
@@ -90,15 +113,6 @@ test "a word is found without the punctuation that's inside it" {
   expect desk.send("FIND {typed}").starts_with("MATCH 1.1 100 ")
 }
 
-// Returns the position and the score of each match.
-fn scored(edit desk: Desk, words: Str) -> Text {
-  reply = desk.send("FIND {words}")
-  reply.lines()
-    .filter_map(line => line.strip_prefix("MATCH "))
-    .map(rest => rest.words().list()[..2].join(" "))
-    .join(", ")
-}
-
 fn punctuated_play() -> Desk {
   Desk([
     "ἐν δόμοις πενθεροῦ | In my father-in-law's house.",
@@ -118,7 +132,7 @@ test "a word is found with only some of its punctuation" {
     ("o'ertaen", "3.1 100"),
   )
   var desk = punctuated_play()
-  expect scored(edit desk, words) == found
+  expect found_scores(edit desk, words) == found
 }
 
 test "a word is found with punctuation that the play doesn't have, but not with a space or a dash" {
@@ -134,7 +148,7 @@ test "a word is found with punctuation that the play doesn't have, but not with 
     ("to–morrow", ""),
   )
   var desk = punctuated_play()
-  expect scored(edit desk, words) == found
+  expect found_scores(edit desk, words) == found
 }
 
 test "a no-break space divides two words, and a soft hyphen doesn't" {
@@ -145,7 +159,7 @@ test "a no-break space divides two words, and a soft hyphen doesn't" {
     ("to morrow", ""),
   )
   var desk = Desk(["α | strong\u{a0}men", "β | to\u{ad}morrow"])
-  expect scored(edit desk, words) == found
+  expect found_scores(edit desk, words) == found
 }
 
 test "a search needs a few words, and may find nothing" {
@@ -157,7 +171,7 @@ test "a search needs a few words, and may find nothing" {
 test "each mark counts as a space toward the 20 words" {
   mark = each("'", "-", "΄", "ˊ")
   var desk = Desk(["{"κο".repeat(20)} | a"])
-  expect scored(edit desk, "κο{mark}".repeat(20)) == "1.1 100"
+  expect found_scores(edit desk, "κο{mark}".repeat(20)) == "1.1 100"
   expect desk.send("FIND {"κο{mark}".repeat(21)}") == "ERR words"
 }
 
@@ -204,24 +218,15 @@ test "from every place, a word's repeats are offered as in a plain list, however
   for shown in 0..=lines.size {
     order = repeats.filter(i => i >= shown) + repeats.filter(i => i < shown).reversed()
     expected = order.first_items(8).map(i => positions[i]).join(" ")
-    for typed in [heard.accented, heard.bare] { expect offered(edit desk, typed) == expected }
+    for typed in [heard.accented, heard.bare] {
+      expect found_positions(edit desk, typed) == expected
+    }
+
     _ = desk.send("NEXT")
   }
 }
 
 // ## By sound
-
-// Returns the position, the score and the side of each match.
-fn hear(edit desk: Desk, words: Str) -> Text {
-  reply = desk.send("HEAR {words}")
-  found = reply.lines().filter_map(line => {
-    ["MATCH", position, score, side, ..] = line.words().list() else return none
-    "{position} {score} {side}"
-  })
-
-  expect reply.ends_with("OK matches {found.size}")
-  found.join(", ")
-}
 
 test "HEAR replies as FIND does, in either alphabet and however the words are divided" {
   var desk = Desk(choral_ode)
