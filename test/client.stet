@@ -6,6 +6,9 @@ import server/listener
 
 const token = "a-token-for-this-script"
 
+// A speech of 1,000 captions, for filling the server's memory.
+pub const filler = "{"a//".repeat(1_000)}|{"a//".repeat(1_000)}"
+
 // Runs `session` on a new server, logged in. `memory` is the server's limit, such as "64M".
 pub fn with_server<E>(
   memory: Setting?,
@@ -43,7 +46,7 @@ pub fn with_operator<E>(session: fn(edit listener.Connection) fails E) {
 fn server_port() -> net.Port { settings.port("PORT") else panic("PORT isn't set") }
 
 // Sends a request, and returns the lines of its reply.
-pub fn send(edit desk: listener.Connection, request: Str) -> List<Text> {
+fn send(edit desk: listener.Connection, request: Str) -> List<Text> {
   desk.send("{request}\n")
   var lines = List<Text>()
   loop {
@@ -63,4 +66,17 @@ pub fn ask(edit desk: listener.Connection, request: Str, ending: Str) -> List<Te
   }
 
   lines
+}
+
+// Sends a request, and returns the last line of its reply.
+pub fn ending_of(edit desk: listener.Connection, request: Str) -> Text {
+  lines = send(edit desk, request)
+  lines[lines.size - 1]
+}
+
+// Whether a reply's last line is OK. If it isn't, it has to begin as one of these refusals does.
+pub fn is_done(ending: Str, refusals: [Str]) -> Bool {
+  if refusals.any(refusal => ending.starts_with(refusal)) { return false }
+  if not ending.starts_with("OK") { panic("wrong reply") }
+  true
 }

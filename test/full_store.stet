@@ -2,7 +2,7 @@
 // server has no memory limit, so no scene can show this.
 import tasks
 import server/listener
-import ./client { ask, send }
+import ./client { ask, ending_of, filler, is_done }
 
 // Its 240 bytes are the most that a cue can hold.
 const widest = "𐅵".repeat(60)
@@ -10,19 +10,13 @@ const widest = "𐅵".repeat(60)
 // The reserve is about 1% of the server's memory, which here is some 2,400 of these cues.
 const cues_per_night = 500
 
-// Returns false if the request was refused for lack of room.
-fn is_saved(edit desk: listener.Connection, request: Str) -> Bool {
-  lines = send(edit desk, request)
-  ending = lines[lines.size - 1]
-  if not (ending.starts_with("OK") or ending.starts_with("ERR unsaved")) { panic("wrong reply") }
-  ending.starts_with("OK")
-}
+// How a full store refuses a change.
+const store_full: [Str] = ["ERR unsaved"]
 
 fn nearly_fill(edit desk: listener.Connection) {
   _ = ask(edit desk, "ADD α // β | {widest} // {widest}", "OK speech 1")
-  filler = "{"a//".repeat(1_000)}|{"a//".repeat(1_000)}"
   var speeches = 1
-  while is_saved(edit desk, "ADD {filler}") { speeches += 1 }
+  while is_done(ending_of(edit desk, "ADD {filler}"), store_full) { speeches += 1 }
   for removed in 0..5 { _ = ask(edit desk, "REMOVE {speeches - removed}", "OK") }
 
   // The store can take up to a second to notice the room, and would refuse the first START.
@@ -55,7 +49,7 @@ fn main() {
 
     // START may not use the reserve. So when it's refused, the store filled up the night before.
     var nights = 0
-    while is_saved(edit desk, "START") {
+    while is_done(ending_of(edit desk, "START"), store_full) {
       perform(edit desk)
       nights += 1
       if nights == 100 { panic("the store never filled up") }
