@@ -8,7 +8,7 @@ import ./script
 import ./search { Heard, Sounds }
 import ./sounds
 import ./stage { Direction }
-import ./wording { are_words, passages_in, words_in }
+import ./wording { passages_in, words_in }
 
 // A speech is one line, and the longest choral odes take about 25 KB with their translation.
 pub const max_line_size = 64 << 10
@@ -16,7 +16,7 @@ pub const max_line_size = 64 << 10
 // A query only reads, and a command changes what's saved.
 pub type Request = query(Query) | command(Command)
 
-pub type Query = list(speech: Int?) | status | find(Heard) | report(performance: Int?)
+pub type Query = list(speech: Int?) | status | search(Heard) | report(performance: Int?)
 pub type Command = prepare(Edit) | start | cue(Direction) | end
 
 pub type Edit =
@@ -32,36 +32,75 @@ pub fn parse_login(line: [u8]) -> Str? {
   if verb.equals_no_case_ascii("LOGIN") { token } else { none }
 }
 
-// WATCH isn't a request with a reply. It turns the connection into a screen for good.
-pub fn is_watch(line: [u8]) -> Bool { line.trim().equals_no_case_ascii("WATCH") }
+// ## Sorting a line
 
-// An operator who got no reply checks with one of these before sending a command again.
-pub fn is_check(line: [u8]) -> Bool { verb_of(line) is "STATUS" | "LIST" | "REPORT" }
+// What a connection can tell of a line without parsing it. Another connection's check waits for a
+// line that may be a command, and any first word but a query's is taken for one.
+pub table Kind | may_be_command: Bool {
+  blank        | false
+  not_text     | false
+  check        | false  // An operator who got no reply sends one before sending a command again.
+  search       | false
+  command      | true
+  watch        | true  // This has no reply. It turns the connection into a screen for good.
+  unknown      | true
+}
 
-// Whether any whole line of this input may be a command. It doesn't take the time to parse them.
+table Verb   | spelling: Str | kind: Kind {
+  add        | "ADD"         | :command
+  insert     | "INSERT"      | :command
+  replace    | "REPLACE"     | :command
+  remove     | "REMOVE"      | :command
+  move_break | "BREAK"       | :command
+  start      | "START"       | :command
+  next       | "NEXT"        | :command
+  back       | "BACK"        | :command
+  go         | "GO"          | :command
+  blank      | "BLANK"       | :command
+  end        | "END"         | :command
+  find       | "FIND"        | :search
+  hear       | "HEAR"        | :search
+  status     | "STATUS"      | :check
+  list       | "LIST"        | :check
+  report     | "REPORT"      | :check
+  watch      | "WATCH"       | :watch
+}
+
+fn verb_spelled(word: Str) -> Verb? {
+  spelling = word.upper_ascii()
+  Verb.all.first_where(verb => verb.spelling == spelling)
+}
+
+pub fn kind_of(line: [u8]) -> Kind {
+  (word, rest) = first_word(line.utf8() else return :not_text)
+  if word.is_empty() { return :blank }
+  verb = verb_spelled(word) else return :unknown
+  if verb is :watch and not rest.is_empty() { :unknown } else { verb.kind }
+}
+
+// Whether any whole line of this input may be a command.
 pub fn may_hold_command(input: [u8]) -> Bool {
   end = input.find_last('\n') else return false
-  input[..end].split('\n').any(line => may_be_command(line))
+  input[..end].split('\n').any(line => kind_of(line).may_be_command)
 }
 
-fn may_be_command(line: [u8]) -> Bool {
-  not is_check(line) and verb_of(line) is not "FIND" | "HEAR" | ""
-}
-
-fn verb_of(line: [u8]) -> Text { first_word(line.utf8() else "").0.upper_ascii() }
+// ## Parsing a request
 
 pub fn parse(line: [u8]) -> Request {
   // A connection can tell each check and each command before it parses them.
   claim if succeeds {
-    is_check(line) == (result is :query(:status | :list(_) | :report(_)))
+    (kind_of(line) is :check) == (result is :query(:status | :list(_) | :report(_)))
   }
 
-  claim if succeeds { may_be_command(line) == (result is :command(_)) }
+  claim if succeeds { kind_of(line).may_be_command == (result is :command(_)) }
 
   // A line that begins with FIND or HEAR, in either case, is a search or is refused.
-  claim if succeeds and leading_word(line).upper_ascii() == "FIND" { result is :query(:find(_)) }
+  claim if succeeds and leading_word(line).upper_ascii() == "FIND" {
+    result is :query(:search(:words(_)))
+  }
+
   claim if succeeds and leading_word(line).upper_ascii() == "HEAR" {
-    result is :query(:find(:sounds(_)))
+    result is :query(:search(:sounds(_)))
   }
 
   // A speech is read from all of the line after the command, and after its number if it has one.
@@ -80,59 +119,56 @@ pub fn parse(line: [u8]) -> Request {
     if c != '\t' and c.is_unsafe_to_print() { fail Rejection.text }
   }
 
-  (verb, rest) = first_word(text)
-  parse_request(verb.upper_ascii(), rest)
+  (word, rest) = first_word(text)
+  parse_request(verb_spelled(word) else fail Rejection.unknown, rest)
 }
 
-fn parse_request(verb: Str, rest: Str) -> Request {
-  // Whatever words follow FIND, they're never taken for a command.
-  claim if succeeds and verb == "FIND" { result is :query(_) }
+fn parse_request(verb: Verb, rest: Str) -> Request {
+  // Whatever words follow FIND, they're taken for a search by words.
+  claim if succeeds and verb is :find { result is :query(:search(:words(_))) }
 
   // HEAR keeps nothing of a spelling but its sounds, so its reply can depend on nothing else.
-  claim if verb == "HEAR" {
+  claim if verb is :hear {
     if 1 <= sounds.of_text(rest).size <= 100 {
-      succeeds and result is :query(:find(:sounds(typed))) and typed == sounds.of_text(rest)
+      succeeds and result is :query(:search(:sounds(typed))) and typed == sounds.of_text(rest)
     } else {
       fails Rejection.sounds
     }
   }
 
   match verb {
-    "ADD" => :command(:prepare(:add(parse_speech(rest))))
-    "INSERT" => {
+    :add => :command(:prepare(:add(parse_speech(rest))))
+    :insert => {
       (number, speech) = first_word(rest)
       :command(:prepare(:insert(parse_number(number), parse_speech(speech))))
     }
-    "REPLACE" => {
+    :replace => {
       (number, speech) = first_word(rest)
       :command(:prepare(:replace(parse_number(number), parse_speech(speech))))
     }
-    "REMOVE" => :command(:prepare(:remove(parse_number(rest))))
-    "BREAK" => {
+    :remove => :command(:prepare(:remove(parse_number(rest))))
+    :move_break => {
       (position, count) = first_word(rest)
       :command(:prepare(:move_break(parse_position(position), parse_count(count))))
     }
-    "LIST" => :query(:list(parse_optional_number(rest)))
-    "GO" => :command(:cue(:go(parse_position(rest))))
-    "FIND" => :query(:find(:words(Words.of(letters.words(rest)) else fail Rejection.words)))
-    "HEAR" => :query(:find(:sounds(Sounds.of(sounds.of_text(rest)) else fail Rejection.sounds)))
-    "REPORT" => :query(:report(parse_optional_number(rest)))
-    other => {
-      request = without_arguments(other) else fail Rejection.unknown
-      if not rest.is_empty() { fail Rejection.args }
-      request
-    }
+    :start => without_arguments(:command(:start), rest)
+    :next => without_arguments(:command(:cue(:next)), rest)
+    :back => without_arguments(:command(:cue(:back)), rest)
+    :go => :command(:cue(:go(parse_position(rest))))
+    :blank => without_arguments(:command(:cue(:blank)), rest)
+    :end => without_arguments(:command(:end), rest)
+    :find => :query(:search(:words(Words.of(letters.words(rest)) else fail Rejection.words)))
+    :hear => :query(:search(:sounds(Sounds.of(sounds.of_text(rest)) else fail Rejection.sounds)))
+    :status => without_arguments(:query(:status), rest)
+    :list => :query(:list(parse_optional_number(rest)))
+    :report => :query(:report(parse_optional_number(rest)))
+    :watch => fail Rejection.unknown  // Alone it isn't a request, and with more it's a slip.
   }
 }
 
-table without_arguments(verb: Str) -> Request? {
-  "START"  => :command(:start)
-  "NEXT"   => :command(:cue(:next))
-  "BACK"   => :command(:cue(:back))
-  "BLANK"  => :command(:cue(:blank))
-  "END"    => :command(:end)
-  "STATUS" => :query(:status)
-  else     => none
+fn without_arguments(take request: Request, rest: Str) -> Request {
+  if not rest.is_empty() { fail Rejection.args }
+  request
 }
 
 // Returns the first word and the rest, without the spaces around them.

@@ -8,7 +8,7 @@ import ./state { State }
 // Returns the reply.
 pub fn run(state: State, query: Query) -> Text {
   // The reply to a search lists the whole play's best matches, as seen from the stage's place.
-  claim if succeeds and state.is_valid() and query is :find(heard) {
+  claim if succeeds and state.is_valid() and query is :search(heard) {
     any replies.matches(offers, _, place) returned reply {
       result == reply
         and place == state.stage.place()
@@ -28,7 +28,7 @@ pub fn run(state: State, query: Query) -> Text {
 
   match query {
     :status => replies.status(state.stage, state.play)
-    :find(heard) => {
+    :search(heard) => {
       place = state.stage.place()
       replies.matches(search.find(state.play, heard, place), state.play, place)
     }

@@ -1,7 +1,7 @@
 // What the audience sees, and the record of what they've seen. Only `Stage.cue` changes the screen
 // during a performance, so the record can't miss a change.
 import server/store
-import ./play { Play, Position, is_ahead, is_earlier }
+import ./play { Play, Position }
 import ./record
 import ./rejection { Rejection }
 

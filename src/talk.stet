@@ -44,7 +44,7 @@ pub fn handle_connection(edit connection: listener.Connection, tokens: config.To
 fn converse(edit connection: listener.Connection) {
   // A check is never answered unless the roll call that it has just made was final.
   claim before respond(line) {
-    if protocol.is_check(line) { last roll_call.Member.call_roll returned true }
+    if protocol.kind_of(line) is :check { last roll_call.Member.call_roll returned true }
   }
 
   member = roll_call.join()
@@ -63,12 +63,12 @@ fn converse(edit connection: listener.Connection) {
 
     if replace(edit is_too_long, false) {
       connection.send(replies.refusal(:long))
-    } else if protocol.is_watch(line) {
+    } else if protocol.kind_of(line) is :watch {
       _ = take member
       return project(edit connection)
-    } else if protocol.is_check(line) and not member.call_roll(edit connection) {
+    } else if protocol.kind_of(line) is :check and not member.call_roll(edit connection) {
       connection.send(replies.refusal(:busy))
-    } else if not line.trim().is_empty() {
+    } else if protocol.kind_of(line) is not :blank {
       connection.send(member.while_working(() => respond(line)))
     }
   }
