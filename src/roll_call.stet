@@ -35,6 +35,17 @@ pub fn Member.read_line(self, edit connection: listener.Connection) -> List<u8> 
   }
 }
 
+// Drops a line that `read_line` has found too long. The connection's own `skip_line` won't do,
+// since it would answer no roll call while it waited for the rest.
+pub fn Member.skip_long_line(self, edit connection: listener.Connection) {
+  loop {
+    connection.skip(protocol.max_line_size)
+    connection.mark_idle()  // A shutdown doesn't wait for the rest.
+    _ = @read_line(edit connection) catch :too_long { continue }
+    return
+  }
+}
+
 // A check waits for this work however long it takes, since that isn't up to the client.
 pub fn Member.while_working<R>(self, work: fn() -> R) -> R {
   Roll.set_free_since(@id, none)

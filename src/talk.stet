@@ -40,37 +40,45 @@ pub fn handle_connection(edit connection: listener.Connection, tokens: config.To
   }
 }
 
-// No slip of the operator's closes the connection, since it may come in the middle of a show.
 fn converse(edit connection: listener.Connection) {
+  connection.idle_timeout = forever  // An interval can be long. TCP keepalive drops a dead client.
+  answer_until_watch(edit connection)
+  project(edit connection)
+}
+
+// No slip of the operator's closes the connection, since it may come in the middle of a show.
+fn answer_until_watch(edit connection: listener.Connection) {
   // A check is never answered unless the roll call that it has just made was final.
   claim before respond(line) {
     if protocol.kind_of(line) is :check { last roll_call.Member.call_roll returned true }
   }
 
+  // Returning takes the connection off the roll. A projector has to be off it, since it answers no
+  // roll call, and every check would wait for it.
   member = roll_call.join()
   connection.send("OK\n")
-  connection.idle_timeout = forever  // An interval can be long. TCP keepalive drops a dead client.
-  var is_too_long = false
   loop {
     connection.mark_idle()
-
-    // The rest is read as a line, since `skip_line` would answer no roll call while it waited.
     line = member.read_line(edit connection) catch :too_long {
-      connection.skip(max_line_size)
-      is_too_long = true
+      member.skip_long_line(edit connection)
+      connection.send(replies.refusal(:long))
       continue
     }
 
-    if replace(edit is_too_long, false) {
-      connection.send(replies.refusal(:long))
-    } else if protocol.kind_of(line) is :watch {
-      _ = take member
-      return project(edit connection)
-    } else if protocol.kind_of(line) is :check and not member.call_roll(edit connection) {
-      connection.send(replies.refusal(:busy))
-    } else if protocol.kind_of(line) is not :blank {
-      connection.send(member.while_working(() => respond(line)))
+    match protocol.kind_of(line) {
+      :blank => continue
+      :watch => return
+      :check => {
+        is_final = member.call_roll(edit connection)
+        if not is_final {
+          connection.send(replies.refusal(:busy))
+          continue
+        }
+      }
+      :search | :command | :unknown | :not_text => {}
     }
+
+    connection.send(member.while_working(() => respond(line)))
   }
 }
 
