@@ -1,5 +1,6 @@
 // Chooses where a caption ends, so that it fits the screen and reads well.
 import unicode
+import ./blanks
 
 // In characters, with a space between words.
 pub const max_width = 60
@@ -39,40 +40,55 @@ fn first_run_size(words: [Text], width_left: Int) -> Size {
   require words.size > 0 and words[0].char_count() <= max_width
   claim 1 <= result <= words.size and width_of(words[..result]) <= max_width
 
-  var best_size = 1, best_cost = Int.max_value(), width = -1, boundary = Boundary.word
+  most = most_that_fit(words)
+  if most == words.size { return most }
+
+  // If every break that fits would part a mark from its word, the caption takes all that it can.
+  cheapest_break(words, most, width_left) else most
+}
+
+fn most_that_fit(words: [Text]) -> Size {
+  require words.size > 0 and words[0].char_count() <= max_width
+  claim 1 <= result <= words.size
+  claim every size in 1..=result { width_of(words[..size]) <= max_width }
+
+  var width = -1
   for at, word in words {
-    invariant width == width_of(words[..at]) and width <= max_width
+    invariant width == width_of(words[..at])
+    invariant every size in 1..=at { width_of(words[..size]) <= max_width }
 
     width += word.char_count() + 1
-    if width > max_width { return best_size }
-
-    // A lone » closes whatever the word before it ended.
-    if visible(word) != "»" { boundary = boundary_after(word) }
-
-    // If every break that fits would part a mark from its word, the latest wins.
-    is_tied = words.get(at + 1) is some(next) and stay_together(word, next)
-    cost = if is_tied { Int.max_value() } else { cost_of_break(boundary, width, width_left) }
-    if cost <= best_cost {
-      best_size = at + 1
-      best_cost = cost
-    }
+    if width > max_width { return at }
   }
 
   words.size
 }
 
-// French sets these marks off with a space.
-fn stay_together(word: Text, next: Text) -> Bool {
-  (visible(word) == "«" or visible(next) is "»" | "!" | "?" | ";" | "\u{37e}" | ":")
-    and fits([word, next])
+// ## Weighing the breaks
+
+// Returns how many words come before the best break that's allowed, or before the later of two that
+// are as good. That's no more than `most`.
+fn cheapest_break(words: [Text], most: Size, width_left: Int) -> Size? {
+  require most < words.size
+  claim if result is some(size) { 1 <= size <= most }
+
+  var best: Break? = none, width = -1, boundary = Boundary.word
+  for at, word in words[..most] {
+    invariant if best is some(so_far) { 1 <= so_far.size <= at }
+
+    width += word.char_count() + 1
+    boundary = boundary_after(word, boundary)
+    if stay_together(word, words[at + 1]) { continue }
+
+    cost = cost_of_break(boundary, width, width_left)
+    if best is some(so_far) and so_far.cost < cost { continue }
+    best = Break { size: at + 1, cost }
+  }
+
+  best?.size
 }
 
-fn visible(word: Str) -> Str { unicode.trim_where(word, c => is_blank(c)) }
-
-// A space, or a character that only says how the ones beside it are joined.
-pub fn is_blank(c: Char) -> Bool {
-  c.is_space() or c is '\u{ad}' | '\u{200b}'..='\u{200d}' | '\u{2060}' | '\u{feff}'
-}
+data Break { size: Size, cost: Int }
 
 // How badly it reads to end a caption of this width at this boundary. `width_left` includes it.
 fn cost_of_break(boundary: Boundary, width: Int, width_left: Int) -> Int {
@@ -89,8 +105,16 @@ table Boundary | cost: Int {
   word         | 1_000
 }
 
+// `previous` is the boundary before the word. A lone » closes whatever the word before it ended.
+fn boundary_after(word: Str, previous: Boundary) -> Boundary {
+  if lone_mark(word) is some(:closing_quote) { previous } else { boundary_made_by(word) }
+}
+
+// This looks past spaces but, unlike `lone_mark`, not past an invisible character. So a full stop
+// with a zero-width space after it ends no sentence.
+//
 // Arabic's marks are written as numbers, since they'd turn the line around in an editor.
-fn boundary_after(word: Str) -> Boundary {
+fn boundary_made_by(word: Str) -> Boundary {
   unquoted = unicode.trim_where(word, c => is_quotation_mark(c) or c is ')' | ']' or c.is_space())
   match unquoted.char_list().last() {
     some('.' | '!' | '?' | '…' | ';' | '\u{37e}') => :sentence  // A Greek question ends with ;.
@@ -104,4 +128,26 @@ fn boundary_after(word: Str) -> Boundary {
 fn is_quotation_mark(c: Char) -> Bool {
   c is '"' | '\'' | '«' | '»' | '‘'..='\u{201f}' | '‹' | '›' | '⹂' | '\u{ff02}' | '\u{ff07}'
     or c is '「'..='』' | '\u{301d}'..='\u{301f}' | '﹁'..='﹄' | '｢' | '｣'
+}
+
+// ## Marks that stand alone
+
+// French sets these off with a space, which makes each a word of its own.
+type LoneMark = opening_quote | closing_quote | stop
+
+// A mark is still lone with no-break spaces or invisible characters on it.
+fn lone_mark(word: Str) -> LoneMark? {
+  match blanks.trim(word) {
+    "«" => :opening_quote
+    "»" => :closing_quote
+    "!" | "?" | ";" | "\u{37e}" | ":" => :stop
+    else => none
+  }
+}
+
+// Whether a break between these two would part a mark from its word, when they could fit together.
+fn stay_together(word: Text, next: Text) -> Bool {
+  is_tied =
+    lone_mark(word) is some(:opening_quote) or lone_mark(next) is some(:closing_quote | :stop)
+  is_tied and fits([word, next])
 }

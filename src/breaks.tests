@@ -88,6 +88,11 @@ test "every mark that ends a sentence or a clause does so before any quotation m
   expect endings.filter(ending => place_made_by(ending) != place) == []
 }
 
+test "a full stop ends a sentence before a no-break space, but not before an invisible character" {
+  expect place_made_by(".\u{a0}") == :sentence
+  expect place_made_by(".{each("\u{ad}", "\u{200b}")}") == :word
+}
+
 // ## Marks that stand alone
 
 table Lone    | mark: Str {

@@ -1,5 +1,6 @@
 // Reads a speech as the operator writes it: `original | translation`, with `//` at each pause.
-import ./breaks { is_blank, max_width }
+import ./blanks { is_blank, is_breaking_space }
+import ./breaks { max_width }
 import ./rejection { Rejection }
 import ./wording { passages_in, decoded, words_in }
 
@@ -82,11 +83,6 @@ fn words(text: Str) -> List<Text> {
   }
 
   found
-}
-
-// A translator writes a no-break space to keep two words in one caption.
-fn is_breaking_space(c: Char) -> Bool {
-  c.is_space() and c is not '\u{a0}' | '\u{2007}' | '\u{202f}'
 }
 
 // ## Lemmas
