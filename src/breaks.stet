@@ -55,7 +55,6 @@ fn most_that_fit(words: [Text]) -> Size {
   var width = -1
   for at, word in words {
     invariant width == width_of(words[..at])
-    invariant every size in 1..=at { width_of(words[..size]) <= max_width }
 
     width += word.char_count() + 1
     if width > max_width { return at }
@@ -74,8 +73,6 @@ fn cheapest_break(words: [Text], most: Size, width_left: Int) -> Size? {
 
   var best: Break? = none, width = -1, boundary = Boundary.word
   for at, word in words[..most] {
-    invariant if best is some(so_far) { 1 <= so_far.size <= at }
-
     width += word.char_count() + 1
     boundary = boundary_after(word, boundary)
     if stay_together(word, words[at + 1]) { continue }

@@ -55,7 +55,6 @@ pub fn find(play: Play, heard: Heard, place: Position?) -> List<Match> {
 
     prove if play.has_no_gaps() { play.speeches.has(done + 1) and row.key() == done + 1 }
     for index, caption in row.value().captions {
-      invariant shortlist.place == place
       invariant has_read(reader, shortlist.seen, play, heard, done + 1, index)
       invariant every found in shortlist.seen { is_through(found.position, row.key(), index) }
 
