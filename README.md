@@ -242,7 +242,7 @@ Words score most when they come in order with nothing between them, and a word t
 
 ### How `HEAR` scores
 
-What you type and the original are read alike, without case, accents, breathings, iota subscripts or diaereses. Each word is read from the left, taking a pair of letters if it's listed here, and otherwise one. A pair never spans a space or punctuation.
+What you type and the original are read alike, without case, accents, breathings, iota subscripts or diaereses. Each word is read from the left, taking a pair of letters if it's listed here, and otherwise one. A pair is in one alphabet, and never spans a space or punctuation.
 
 | Sound | Spellings |
 |-|-|
