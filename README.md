@@ -125,7 +125,7 @@ Each `FAST` line is a caption that had under a second, or under 60 ms a characte
 | `STATUS` | Says what the audience sees (`SHOW` or `BLANK`), and what's `COMING`. |
 | `LIST`, `LIST n` | Lists the captions of the play, or of one speech. |
 | `REPORT`, `REPORT n` | Reports on the latest performance, or on number n. |
-| `WATCH` | Makes this connection a projector, which takes no more requests. |
+| `WATCH` | Makes this connection a projector. Whatever it sends after that is ignored. |
 
 **Clear a large play from its end.** Repeating `REMOVE 1` on 5,000 speeches takes minutes and writes gigabytes, since it renumbers all the others each time.
 

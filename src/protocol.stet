@@ -67,6 +67,10 @@ table Verb   | spelling: Str | kind: Kind {
 }
 
 fn verb_spelled(word: Str) -> Verb? {
+  // So what `parse_request` claims of the two searches holds of the words that are typed for them.
+  claim (result is some(:find)) == (word.upper_ascii() == "FIND")
+  claim (result is some(:hear)) == (word.upper_ascii() == "HEAR")
+
   spelling = word.upper_ascii()
   Verb.all.first_where(verb => verb.spelling == spelling)
 }

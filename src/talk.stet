@@ -41,6 +41,11 @@ pub fn handle_connection(edit connection: listener.Connection, tokens: config.To
 }
 
 fn converse(edit connection: listener.Connection) {
+  // A check is never answered unless the roll call that it has just made was final.
+  claim before respond(line) {
+    if protocol.kind_of(line) is :check { last roll_call.Member.call_roll returned true }
+  }
+
   connection.idle_timeout = forever  // An interval can be long. TCP keepalive drops a dead client.
   answer_until_watch(edit connection)
   project(edit connection)
@@ -48,11 +53,6 @@ fn converse(edit connection: listener.Connection) {
 
 // No slip of the operator's closes the connection, since it may come in the middle of a show.
 fn answer_until_watch(edit connection: listener.Connection) {
-  // A check is never answered unless the roll call that it has just made was final.
-  claim before respond(line) {
-    if protocol.kind_of(line) is :check { last roll_call.Member.call_roll returned true }
-  }
-
   // Returning takes the connection off the roll. A projector has to be off it, since it answers no
   // roll call, and every check would wait for it.
   member = roll_call.join()
